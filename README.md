@@ -1,0 +1,3 @@
+# resampler
+
+A Stet package that lets a sampler play one recorded note across the keyboard.
