@@ -1,0 +1,31 @@
+// Turns a pitch into the speed at which a recording is played.
+
+// Speeds and positions are in fixed point, so that adding them up is exact. A float would drift.
+pub const fraction_bits = 32
+pub const one_sample = 1 << fraction_bits
+
+// How far a recording can be moved up or down.
+pub const max_octaves = 5
+pub const max_semitones = 12 * max_octaves
+
+// How far a voice moves through its recording for each sample of output. `one_sample` is the
+// recording's own speed.
+pub type Speed = Int where one_sample >> max_octaves <= it <= one_sample << max_octaves
+
+// Samples per second.
+pub type SampleRate = Int where it > 0
+
+pub data PitchOutOfRange { semitones: F64 }
+
+PitchOutOfRange is Shown {
+  fn text(self) -> Text {
+    "a pitch of {@semitones} semitones isn't within {max_octaves} octaves of the recording's speed"
+  }
+}
+
+// The speed that raises a recording by so many semitones, once the rates are allowed for.
+pub fn of_pitch(semitones: F64, recording_rate: SampleRate, output_rate: SampleRate) -> Speed {
+  ratio = (semitones / 12.0).exp2() * F64(recording_rate) / F64(output_rate)
+  rounded = (ratio * F64(one_sample)).round().to_int() else fail PitchOutOfRange { semitones }
+  Speed.of(rounded) else fail PitchOutOfRange { semitones }
+}
