@@ -1,0 +1,97 @@
+// The polyphase low-pass filters, one for each semitone of speed above the recording's own.
+//
+// Playing a recording faster pushes its upper part past the output's frequency limit, where it
+// would fold back as grit. So a filter for twice the speed has half the cutoff. It needs twice the
+// taps to fall as steeply, but only half the phases, so all the tables are about the same size.
+
+import math { pi }
+import ./speed { Speed, max_octaves, max_semitones, one_sample }
+
+// The taps and phases of the filter for the recording's own speed, and for all slower ones.
+const base_taps = 64
+const base_phases = 128
+
+// Every row is a whole number of groups of this many taps, which suits vector code.
+pub const tap_group = 32
+pub const max_taps = base_taps << max_octaves
+
+// The attenuation that the window is designed for, in decibels, and Kaiser's formulas for it: the
+// window's shape, and the width of the filter's slope in cycles per sample, times its taps.
+const attenuation = 100.0
+const window_shape = 0.1102 * (attenuation - 8.7)
+const slope_width = (attenuation - 7.95) / 14.36
+
+pub type Taps = Int where base_taps <= it <= max_taps and it % tap_group == 0
+pub type Phases = Int where 1 <= it <= base_phases
+
+// Row p has the weights for a point that's p / phases of the way from one sample to the next, with
+// half the taps on each side of it. There's a row for p = phases too, so that every point lies
+// between two rows.
+pub type Filter {
+  pub readonly max_speed: Speed,
+  pub readonly taps: Taps,
+  pub readonly phases: Phases,
+  pub readonly weights: List<F32>,
+} where weights.size == (phases + 1) * taps
+
+pub type Band = Int where 0 <= it <= max_semitones
+
+// These are worked out when the program is built, so starting a note costs next to nothing.
+pub const filters: List<Filter> = List.filled_by(max_semitones + 1, band => design(band))
+
+// The band with the highest cutoff that's low enough for this speed.
+pub fn band_for(speed: Speed) -> Band {
+  filters.find_where(filter => speed <= filter.max_speed) else panic("the last band is the fastest")
+}
+
+fn design(band: Band) -> Filter {
+  stretch = (F64(band) / 12.0).exp2()
+  taps = whole((F64(base_taps) * stretch).ceil()).round_up(tap_group)
+  phases = whole((F64(base_phases) / stretch).ceil())
+
+  // The slope ends at the output's limit, and doesn't straddle it, so nothing folds back.
+  cutoff = 0.5 / stretch - 0.5 * slope_width / F64(taps)
+
+  // The kernel is symmetric, so each weight is worked out for one side only. Item n of this list
+  // is the weight at a distance of n / phases samples.
+  reach = taps / 2 * phases
+  window_peak = bessel_i0(window_shape)
+  kernel = List.filled_by(reach + 1, n => {
+    toward_edge = F64(n) / F64(reach)
+    window = bessel_i0(window_shape * (1.0 - toward_edge * toward_edge).sqrt()) / window_peak
+    F32(window * low_pass(cutoff, F64(n) / F64(phases)))
+  })
+
+  var weights = List<F32>()
+  for phase in 0..=phases {
+    for tap in 0..taps {
+      weights.push(kernel[((tap + 1) * phases - reach - phase).abs()])
+    }
+  }
+
+  Filter { max_speed: whole((stretch * F64(one_sample)).round()), taps, phases, weights }
+}
+
+// The ideal filter's weight at a distance in samples. The cutoff is in cycles per sample.
+fn low_pass(cutoff: F64, distance: F64) -> F64 {
+  if distance == 0.0 {
+    2.0 * cutoff
+  } else {
+    (2.0 * pi * cutoff * distance).sin() / (pi * distance)
+  }
+}
+
+// The modified Bessel function of order 0. Up to `window_shape`, the terms that are left out are
+// too small to show in an F32.
+fn bessel_i0(x: F64) -> F64 {
+  quarter_square = x * x / 4.0
+  var sum = 1.0, term = 1.0
+  for k in 1..=18 {
+    term *= quarter_square / F64(k * k)
+    sum += term
+  }
+
+  sum
+}
+
+fn whole(x: F64) -> Int { x.to_int() else panic("a filter's sizes are small") }

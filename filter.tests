@@ -1,0 +1,49 @@
+import math { tau }
+
+// How much a row changes the level of a tone, whose frequency is in cycles per recorded sample.
+fn Filter.gain(self, phase: Int, frequency: F64) -> F64 {
+  var real = 0.0, imaginary = 0.0
+  for tap, weight in @weights[phase * @taps..(phase + 1) * @taps] {
+    real += F64(weight) * (tau * frequency * F64(tap)).cos()
+    imaginary += F64(weight) * (tau * frequency * F64(tap)).sin()
+  }
+
+  real.hypot(imaginary)
+}
+
+// The output's frequency limit at the filter's top speed, in cycles per recorded sample.
+fn Filter.limit(self) -> F64 { 0.5 * F64(one_sample) / F64(@max_speed) }
+
+expect bessel_i0(0.0) == 1.0
+expect bessel_i0(10.0).is_near(2815.716628466254, 1e-4)
+
+test "every row keeps the level of a tone up to 80% of the limit" {
+  filter = filters[each(0..=max_semitones)]
+  for phase in 0..=filter.phases {
+    for share in [0.0, 0.4, 0.8] {
+      expect filter.gain(phase, share * filter.limit()).is_near(1.0, 0.0001)
+    }
+  }
+}
+
+test "every row stops a tone that's past the limit" {
+  filter = filters[each(2..=max_semitones)]
+  for phase in 0..=filter.phases {
+    for frequency in [1.05 * filter.limit(), 0.5] { expect filter.gain(phase, frequency) < 0.00002 }
+  }
+}
+
+test "a speed gets the first band that's fast enough for it" (speed: Speed) {
+  band = band_for(speed)
+  expect speed <= filters[band].max_speed
+  expect band == 0 or speed > filters[band - 1].max_speed
+}
+
+test "each key has its own band, and a pitch just above it has the next" {
+  key = each(0..max_semitones)
+  expect band_for(speed.of_pitch(F64(key), 44_100, 44_100)) == key
+  expect band_for(speed.of_pitch(F64(key) + 0.001, 44_100, 44_100)) == key + 1
+}
+
+expect band_for(one_sample / 32) == 0
+expect band_for(one_sample * 32) == max_semitones
