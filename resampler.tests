@@ -1,0 +1,90 @@
+import math { tau }
+import ./signals { noise, tone }
+
+const rate = 48_000
+
+// The widest filter is this many samples of output from its middle to its edge, at speeds of 1 and
+// up. After that, it no longer hears the silence before the recording.
+const settling = 48
+
+type Cents = Int where -6000 <= it <= 6000
+type Percent = Int where 0 <= it <= 100
+
+fn speed_of(cents: Cents) -> F64 { 2.0.pow(F64(cents) / 1200.0) }
+
+fn start(samples: [F32], cents: Cents) -> Voice {
+  Voice.new(Recording.new(samples, rate), F64(cents) / 100.0, rate)
+}
+
+// The block starts out dirty, to show up any sample that isn't written.
+fn Voice.next_block(edit self, size: Size) -> List<F32> {
+  var block = List.filled(size, F32.nan())
+  _ = @render(edit block)
+  block
+}
+
+// Plays a tone, and returns the largest difference from one that has this level and the new pitch.
+fn error_of_tone(frequency: F64, cents: Cents, level: F64) -> F64 {
+  speed = speed_of(cents)
+  skipped = (F64(settling) / min(speed, 1.0)).to_int_clamped()
+  size = skipped + 100
+  var voice = start(tone((F64(size + skipped) * speed).to_int_clamped(), frequency), cents)
+  out = voice.next_block(size)
+  var worst = 0.0
+  for i in skipped..size {
+    worst = max(worst, (F64(out[i]) - level * (tau * frequency * speed * F64(i)).sin()).abs())
+  }
+
+  worst
+}
+
+test "a tone comes out at the new pitch, with its level and timing" (cents: Cents, share: Percent) {
+  // A filter is flat to 80% of its own limit, which between keys is up to a semitone lower than
+  // the output's. That leaves 75%.
+  heard = 0.375 * F64(share) / 100.0
+
+  // The error is the window's ripple, plus what a tone bends away from a straight line between two
+  // phases. Those are 1/128 of a sample of output apart, or that semitone more.
+  ripple = 0.00002
+  bend = (tau * heard * 1.06 / 128.0).powi(2) / 8.0
+  expect error_of_tone(heard / max(speed_of(cents), 1.0), cents, 1.0) < ripple + bend
+}
+
+type CentsUp = Int where 0 <= it <= 6000
+
+test "a tone that's pushed past the output's limit is suppressed" (cents: CentsUp, share: Percent) {
+  limit = 0.5 / speed_of(cents)
+  expect error_of_tone(limit + (0.5 - limit) * F64(share) / 100.0, cents, 0.0) < 0.00003
+}
+
+test "a recording at another sample rate keeps its pitch" {
+  recording_rate = each(22_050, 44_100, 96_000)
+  recording = Recording.new(tone(1000, 440.0 / F64(recording_rate)), recording_rate)
+  var voice = Voice.new(recording, 0.0, rate)
+  out = voice.next_block(400)
+  expected = tone(400, 440.0 / F64(rate))
+  for i in 100..400 { expect out[i].is_near(expected[i], 0.00005) }
+}
+
+test "a note is the same in blocks as all at once" (cents: Cents, size: u8, blocks: List<u8>) {
+  var whole = start(noise(8 * Int(size), 1), cents)
+  var pieces = copy whole, joined = List<F32>()
+  for block in blocks { joined.append(pieces.next_block(block)) }
+  expect joined.map(x => x.bits()) == whole.next_block(joined.size).map(x => x.bits())
+  expect pieces.is_finished() == whole.is_finished()
+}
+
+test "a note lasts as long as its recording does at that speed, and then is silent" {
+  (size, cents, length) =
+    each((100, 0, 100), (101, 1200, 51), (9, -2400, 36), (1, 6000, 1), (0, 0, 0))
+  var voice = start(List.filled(size, F32(1)), cents), out = List.filled(200, F32.nan())
+  expect voice.is_finished() == (size == 0)
+  expect voice.render(edit out) == length
+  expect voice.is_finished()
+  expect out[..length].all(x => x > 0.0) and out[length..].all(x => x == 0.0)
+  expect voice.render(edit out) == 0 and out.all(x => x == 0.0)
+}
+
+test "a voice isn't started at a pitch that's out of range" {
+  expect Voice.new(Recording.new([1.0], rate), 61.0, rate) fails PitchOutOfRange { .. }
+}
