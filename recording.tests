@@ -7,3 +7,14 @@ test "samples are kept as they are, unless they're far too quiet to hear" {
   recording = Recording.new([0.5, -32768.0, 1e30, 1e-19, -1e-21, 1e-40], 48_000)
   expect recording.tape.value[margin..margin + 6] == [0.5, -32768.0, 1e30, 1e-19, 0.0, 0.0]
 }
+
+test "a loop has to be a part of the recording" {
+  (start, end) = each((-1, 2), (1, 1), (2, 1), (0, 4), (3, 4), (Int.min_value(), Int.max_value()))
+  expect Recording.new([0.1, 0.2, 0.3], 48_000, Loop { start, end }) fails :bad_loop(_)
+}
+
+test "a failure says what's wrong" {
+  expect "{BadRecording.bad_sample(7)}" == "sample 7 isn't a number from -1e+30 to 1e+30"
+  expect "{BadRecording.bad_loop(Loop { start: 5, end: 2 })}"
+    == "the loop 5..2 is empty, or isn't inside the recording"
+}

@@ -9,6 +9,7 @@ import ./recording { margin }
 import ./speed { Speed, fraction_bits, one_sample }
 
 pub type Recording = recording.Recording
+pub type Loop = recording.Loop
 pub type SampleRate = speed.SampleRate
 pub type BadRecording = recording.BadRecording
 pub type PitchOutOfRange = speed.PitchOutOfRange
@@ -27,7 +28,7 @@ pub fn Voice.new(take recording: Recording, semitones: F64, output_rate: SampleR
   Voice { recording, speed, band: band_for(speed), index: 0, fraction: 0 }
 }
 
-// Whether the note has passed the end of its recording.
+// Whether the note has passed the end of its recording. One with a loop never does.
 pub fn Voice.is_finished(self) -> Bool { @index >= @recording.end }
 
 // Overwrites `out` with the note's next samples, and returns how many there were. That's less than
@@ -42,6 +43,7 @@ pub simd fn Voice.render(edit self, edit out: [F32]) -> Size {
     moved = fraction + @speed
     index += moved >> fraction_bits
     fraction = moved & (one_sample - 1)
+    if index >= @recording.end { index -= @recording.rewind }
   }
 
   @index = index

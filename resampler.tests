@@ -12,8 +12,8 @@ type Percent = Int where 0 <= it <= 100
 
 fn speed_of(cents: Cents) -> F64 { 2.0.pow(F64(cents) / 1200.0) }
 
-fn start(samples: [F32], cents: Cents) -> Voice {
-  Voice.new(Recording.new(samples, rate), F64(cents) / 100.0, rate)
+fn start(samples: [F32], cents: Cents, sustain: Loop? = none) -> Voice {
+  Voice.new(Recording.new(samples, rate, sustain), F64(cents) / 100.0, rate)
 }
 
 // The block starts out dirty, to show up any sample that isn't written.
@@ -66,12 +66,35 @@ test "a recording at another sample rate keeps its pitch" {
   for i in 100..400 { expect out[i].is_near(expected[i], 0.00005) }
 }
 
-test "a note is the same in blocks as all at once" (cents: Cents, size: u8, blocks: List<u8>) {
-  var whole = start(noise(8 * Int(size), 1), cents)
+// The sizes of a recording's parts. It has a loop unless that part is empty.
+data Shape { attack: u8, looped: u8, tail: u8 }
+
+fn Shape.samples(self) -> List<F32> { noise(Int(@attack) + @looped + @tail, 1) }
+
+fn Shape.sustain(self) -> Loop? {
+  if @looped == 0 { none } else { Loop { start: @attack, end: Int(@attack) + @looped } }
+}
+
+fn bits_of(samples: [F32]) -> List<u32> { samples.map(sample => sample.bits()) }
+
+test "a note is the same in blocks as all at once" (shape: Shape, cents: Cents, blocks: List<u8>) {
+  var whole = start(shape.samples(), cents, shape.sustain())
   var pieces = copy whole, joined = List<F32>()
   for block in blocks { joined.append(pieces.next_block(block)) }
-  expect joined.map(x => x.bits()) == whole.next_block(joined.size).map(x => x.bits())
+  expect bits_of(joined) == bits_of(whole.next_block(joined.size))
   expect pieces.is_finished() == whole.is_finished()
+}
+
+// These are long enough to be rewound many times, which generated notes seldom are.
+test "a loop sounds exactly as it would if it were written out" {
+  length = each(1, 2, 31, 32, 33, 100, 1500)
+  (cents, size) = each((-700, 5000), (1234, 2500), (5999, 200), (6000, 200))
+  samples = noise(50 + length + 9, 2)
+  written_out = samples[..50] + List.filled_by(8000, i => samples[50 + i % length])
+  var looped = start(samples, cents, Loop { start: 50, end: 50 + length })
+  var straight = start(written_out, cents)
+  expect bits_of(looped.next_block(size)) == bits_of(straight.next_block(size))
+  expect not looped.is_finished()
 }
 
 test "a note lasts as long as its recording does at that speed, and then is silent" {
