@@ -19,13 +19,27 @@ type Fraction = Int where 0 <= it < one_sample
 
 // One note that's being played. Its next sample is taken from `fraction` past position `index` of
 // the recording.
-pub type Voice { recording: Recording, speed: Speed, band: Band, index: Size, fraction: Fraction }
+pub type Voice {
+  recording: Recording,
+  output_rate: SampleRate,
+  speed: Speed,
+  band: Band,
+  index: Size,
+  fraction: Fraction,
+}
 
 // Starts a note that's so many semitones above the recording, or below it if that's negative.
 pub fn Voice.new(take recording: Recording, semitones: F64, output_rate: SampleRate) -> Voice
     fails PitchOutOfRange {
   speed = speed.of_pitch(semitones, recording.sample_rate, output_rate)
-  Voice { recording, speed, band: band_for(speed), index: 0, fraction: 0 }
+  Voice { recording, output_rate, speed, band: band_for(speed), index: 0, fraction: 0 }
+}
+
+// Bends the note to a new pitch, which is counted from the recording's as it is for `new`. The note
+// goes on from where it is. If the pitch is refused, it keeps the old one.
+pub fn Voice.set_pitch(edit self, semitones: F64) fails PitchOutOfRange {
+  @speed = speed.of_pitch(semitones, @recording.sample_rate, @output_rate)
+  @band = band_for(@speed)
 }
 
 // Whether the note has passed the end of its recording. One with a loop never does.

@@ -111,3 +111,30 @@ test "a note lasts as long as its recording does at that speed, and then is sile
 test "a voice isn't started at a pitch that's out of range" {
   expect Voice.new(Recording.new([1.0], rate), 61.0, rate) fails PitchOutOfRange { .. }
 }
+
+test "a bent note goes on from where it was, with no click" {
+  var voice = start(tone(2000, 0.02), 0)
+  _ = voice.next_block(300)
+  var position = 300.0
+  for semitones in [0.3, -7.0, 25.5, 0.0] {
+    voice.set_pitch(semitones)
+    for sample in voice.next_block(50) {
+      expect F64(sample).is_near((tau * 0.02 * position).sin(), 0.00003)
+      position += 2.0.pow(semitones / 12.0)
+    }
+  }
+}
+
+test "a note that's bent up gets a lower cutoff at once" {
+  var voice = start(tone(2000, 0.3), 0)
+  expect voice.next_block(300).any(sample => sample > 0.9)
+  voice.set_pitch(12.0)
+  expect voice.next_block(300).all(sample => sample.abs() < 0.00003)
+}
+
+test "a bend that's refused changes nothing" {
+  var voice = start(noise(100, 3), 350)
+  var untouched = copy voice
+  expect voice.set_pitch(each(-61.0, 61.0, F64.nan())) fails PitchOutOfRange { .. }
+  expect voice.next_block(50) == untouched.next_block(50)
+}
