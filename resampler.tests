@@ -1,4 +1,5 @@
 import math { tau }
+import ./plain { PlainVoice }
 import ./signals { noise, tone }
 
 const rate = 48_000
@@ -137,4 +138,39 @@ test "a bend that's refused changes nothing" {
   var untouched = copy voice
   expect voice.set_pitch(each(-61.0, 61.0, F64.nan())) fails PitchOutOfRange { .. }
   expect voice.next_block(50) == untouched.next_block(50)
+}
+
+// README.md states this, as a share of full scale.
+const rounding_tolerance = 0.000001
+
+// A voice is bent to a pitch, and then renders a block.
+data Step { cents: Cents, size: BlockSize }
+type BlockSize = Int where 0 <= it <= 40
+type Steps = List<Step> where it.size <= 6
+
+fn expect_plain_output(shape: Shape, steps: [Step]) {
+  var voice = start(shape.samples(), 0, shape.sustain())
+  var plain = PlainVoice {
+    samples: shape.samples(),
+    loop_start: shape.attack,
+    loop_end: Int(shape.attack) + shape.looped,
+  }
+
+  for step in steps {
+    semitones = F64(step.cents) / 100.0
+    voice.set_pitch(semitones)
+    expected = plain.play(semitones, step.size)
+    for i, sample in voice.next_block(step.size) {
+      expect F64(sample).is_near(expected[i], rounding_tolerance)
+    }
+  }
+}
+
+test "a voice agrees with the plain version" (shape: Shape, steps: Steps) {
+  expect_plain_output(shape, steps)
+}
+
+test "every filter agrees with the plain version" {
+  steps = [Step { cents: 5900, size: 40 }, Step { cents: 100 * each(0..=60) - 37, size: 40 }]
+  expect_plain_output(Shape { attack: 200, looped: 251, tail: 9 }, steps)
 }

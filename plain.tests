@@ -1,0 +1,69 @@
+// A plain version of a voice, for the tests to compare with. It shares no code with the package,
+// keeps no table and no tape, and adds its products in order as F64s.
+
+import math { pi }
+
+const unit = 4_294_967_296.0  // A position is a whole number of 2^-32 samples.
+
+// It repeats `loop_start..loop_end` if that isn't empty.
+pub data PlainVoice { samples: List<F32>, loop_start: Int, loop_end: Int, position: Int = 0 }
+
+// The next samples, at so many semitones above the recording.
+pub fn PlainVoice.play(edit self, semitones: F64, size: Size) -> List<F64> {
+  var out = List<F64>()
+  for _ in 0..size {
+    is_over = @loop_start == @loop_end and F64(@position) / unit >= F64(@samples.size)
+    out.push(if is_over { 0.0 } else { @filtered(max(semitones.ceil(), 0.0)) })
+    @position += (2.0.pow(semitones / 12.0) * unit).round().to_int_clamped()
+  }
+
+  out
+}
+
+// The recording at the voice's position, through the filter for a key.
+fn PlainVoice.filtered(self, key: F64) -> F64 {
+  speed = 2.0.pow(key / 12.0)
+  taps = 32 * (2.0 * speed).ceil().to_int_clamped()
+  phases = (128.0 / speed).ceil()
+  cutoff = 0.5 / speed - (100.0 - 7.95) / 14.36 / F64(taps) / 2.0
+
+  index = @position >> 32
+  phase = F64(@position % (1 << 32)) / unit * phases
+  blend = phase - phase.floor()
+  var sum = 0.0
+  for offset in 1 - taps / 2..=taps / 2 {
+    before = weight(F64(offset) - phase.floor() / phases, cutoff, taps)
+    after = weight(F64(offset) - (phase.floor() + 1.0) / phases, cutoff, taps)
+    sum += @sample(index + offset) * ((1.0 - blend) * before + blend * after)
+  }
+
+  sum
+}
+
+fn PlainVoice.sample(self, index: Int) -> F64 {
+  if @loop_start < @loop_end <= index {
+    return @samples[@loop_start + (index - @loop_start) % (@loop_end - @loop_start)]
+  }
+
+  if 0 <= index < @samples.size { @samples[index] } else { 0.0 }
+}
+
+// A sinc under a Kaiser window.
+fn weight(distance: F64, cutoff: F64, taps: Int) -> F64 {
+  angle = 2.0 * pi * cutoff * distance
+  sinc = if angle == 0.0 { 1.0 } else { angle.sin() / angle }
+  beta = 0.1102 * (100.0 - 8.7)
+  height = (1.0 - (2.0 * distance / F64(taps)).powi(2)).sqrt()
+  2.0 * cutoff * sinc * bessel(beta * height) / bessel(beta)
+}
+
+fn bessel(x: F64) -> F64 {
+  var sum = 0.0, root = 1.0, k = 0.0
+  while root > 1e-7 {
+    sum += root * root
+    k += 1.0
+    root *= x / 2.0 / k
+  }
+
+  sum
+}
