@@ -78,12 +78,23 @@ fn Shape.sustain(self) -> Loop? {
 
 fn bits_of(samples: [F32]) -> List<u32> { samples.map(sample => sample.bits()) }
 
-test "a note is the same in blocks as all at once" (shape: Shape, cents: Cents, blocks: List<u8>) {
+type Blocks = List<u8> where it.size <= 32
+
+test "a note is the same in blocks as all at once" (shape: Shape, cents: Cents, blocks: Blocks) {
   var whole = start(shape.samples(), cents, shape.sustain())
   var pieces = copy whole, joined = List<F32>()
   for block in blocks { joined.append(pieces.next_block(block)) }
   expect bits_of(joined) == bits_of(whole.next_block(joined.size))
   expect pieces.is_finished() == whole.is_finished()
+}
+
+test "a long looped note is the same in blocks of any one size" {
+  shape = Shape { attack: 20, looped: 77, tail: 0 }
+  var whole = start(shape.samples(), each(-350, 1234), shape.sustain())
+  var pieces = copy whole, joined = List<F32>()
+  size = each(1, 7, 16, 17, 256)
+  while joined.size < 3000 { joined.append(pieces.next_block(size)) }
+  expect bits_of(joined) == bits_of(whole.next_block(joined.size))
 }
 
 // These are long enough to be rewound many times, which generated notes seldom are.
