@@ -37,17 +37,23 @@ pub type Filter {
 pub type Band = Int where 0 <= it <= max_semitones
 
 // These are worked out when the program is built, so starting a note costs next to nothing.
-pub const filters: List<Filter> = List.filled_by(max_semitones + 1, band => design(band))
+pub const filters: List<Filter> =
+  List.filled_by(max_semitones + 1, band => { design(band) else panic("every band has a filter") })
 
 // The band with the highest cutoff that's low enough for this speed.
 pub fn band_for(speed: Speed) -> Band {
-  filters.find_where(filter => speed <= filter.max_speed) else panic("the last band is the fastest")
+  claim speed <= filters[result].max_speed
+
+  filters.find_where(filter => speed <= filter.max_speed) else never
 }
 
-fn design(band: Band) -> Filter {
+// Returns none if the constants above don't fit together.
+fn design(band: Band) -> Filter? {
   stretch = (F64(band) / 12.0).exp2()
-  taps = whole((F64(base_taps) * stretch).ceil()).round_up(tap_group)
-  phases = whole((F64(base_phases) / stretch).ceil())
+  max_speed = try Speed.of(try (stretch * F64(one_sample)).round().to_int())
+  groups = try (F64(base_taps / tap_group) * stretch).ceil().to_int(1, max_taps / tap_group)
+  taps = try Taps.of(groups * tap_group)
+  phases = try (F64(base_phases) / stretch).ceil().to_int(1, base_phases)
 
   // The slope ends at the output's limit, and doesn't straddle it, so nothing folds back.
   cutoff = 0.5 / stretch - 0.5 * slope_width / F64(taps)
@@ -69,7 +75,7 @@ fn design(band: Band) -> Filter {
     }
   }
 
-  Filter { max_speed: whole((stretch * F64(one_sample)).round()), taps, phases, weights }
+  Filter { max_speed, taps, phases, weights }
 }
 
 // The ideal filter's weight at a distance in samples. The cutoff is in cycles per sample.
@@ -93,5 +99,3 @@ fn bessel_i0(x: F64) -> F64 {
 
   sum
 }
-
-fn whole(x: F64) -> Int { x.to_int() else panic("a filter's sizes are small") }

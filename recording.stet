@@ -47,6 +47,12 @@ pub type Recording {
 // Copies one channel of samples, whose full scale is usually -1 to 1.
 pub fn Recording.new(samples: [F32], sample_rate: SampleRate, sustain: Loop? = none) -> Recording
     fails BadRecording {
+  claim fails
+    == (samples.any(sample => not (-1e30 <= sample <= 1e30))
+      or (sustain is some(part) and not (0 <= part.start < part.end <= samples.size)))
+  claim if succeeds { (result.rewind == 0) == (sustain is none) }
+  claim if succeeds and sustain is none { result.end == samples.size }
+
   if samples.find_where(sample => not is_playable(sample)) is some(index) {
     fail BadRecording.bad_sample(index)
   }

@@ -3,6 +3,8 @@
 
 pub module
 
+must only panic explicitly
+
 import ./dot { blended_dot }
 import ./filter { Band, Filter, band_for, filters }
 import ./recording { margin }
@@ -27,10 +29,22 @@ pub type Voice {
   index: Size,
   fraction: Fraction,
 }
+  // The filter was designed for a speed that's at least as high as the note's.
+  claim @speed <= filters[@band].max_speed
+
+  // A note with a loop never runs out.
+  claim @recording.rewind == 0 or @index < @recording.end
+
+spec fn Voice.position(self) -> Int { @index * one_sample + @fraction }
 
 // Starts a note that's so many semitones above the recording, or below it if that's negative.
 pub fn Voice.new(take recording: Recording, semitones: F64, output_rate: SampleRate) -> Voice
     fails PitchOutOfRange {
+  claim never allocates
+  claim never panics
+  claim terminates
+  claim if succeeds { result.position() == 0 }
+
   speed = speed.of_pitch(semitones, recording.sample_rate, output_rate)
   Voice { recording, output_rate, speed, band: band_for(speed), index: 0, fraction: 0 }
 }
@@ -38,6 +52,13 @@ pub fn Voice.new(take recording: Recording, semitones: F64, output_rate: SampleR
 // Bends the note to a new pitch, which is counted from the recording's as it is for `new`. The note
 // goes on from where it is. If the pitch is refused, it keeps the old one.
 pub fn Voice.set_pitch(edit self, semitones: F64) fails PitchOutOfRange {
+  claim never allocates
+  claim never frees
+  claim never panics
+  claim terminates
+  claim if fails { identical(self, old self) }
+  claim identical(self, Voice { ..old self, speed: @speed, band: @band })
+
   @speed = speed.of_pitch(semitones, @recording.sample_rate, @output_rate)
   @band = band_for(@speed)
 }
@@ -48,6 +69,18 @@ pub fn Voice.is_finished(self) -> Bool { @index >= @recording.end }
 // Overwrites `out` with the note's next samples, and returns how many there were. That's less than
 // `out.size` only if the note has finished, and then the rest of `out` is silence.
 pub simd fn Voice.render(edit self, edit out: [F32]) -> Size {
+  claim never allocates
+  claim never frees
+  claim never panics
+  claim terminates
+
+  // Only a finished note leaves a block short, and what it leaves is silent.
+  claim result == out.size or (result < out.size and @is_finished())
+  claim every i in result..out.size { out[i] == 0.0 }
+
+  // The note moves on by exactly its speed for each sample, so with no loop, nothing is skipped.
+  claim if @recording.rewind == 0 { @position() == (old self).position() + result * @speed }
+
   filter = filters[@band]
   tape = @recording.tape.value[..]
   var index = @index, fraction = @fraction, count: Size = 0
