@@ -1,4 +1,5 @@
 import math { tau }
+import parallel
 import ./plain { PlainVoice }
 import ./signals { noise, tone }
 
@@ -184,4 +185,20 @@ test "a voice agrees with the plain version" (shape: Shape, steps: Steps) {
 test "every filter agrees with the plain version" {
   steps = [Step { cents: 5900, size: 40 }, Step { cents: 100 * each(0..=60) - 37, size: 40 }]
   expect_plain_output(Shape { attack: 200, looped: 251, tail: 9 }, steps)
+}
+
+test "voices that share a recording on several cores don't disturb each other" {
+  recording = Recording.new(noise(300, 4), rate, Loop { start: 100, end: 300 })
+  voices = List.filled_by(16, i => Voice.new(recording, 1.7 * F64(i) - 9.0, rate))
+  expect parallel.map(voices, first_block) == voices.map(first_block)
+}
+
+fn first_block(voice: Voice) -> List<F32> {
+  var playing = copy voice
+  playing.next_block(500)
+}
+
+test "the loudest recording that's allowed doesn't overflow" (cents: Cents) {
+  var voice = start(noise(3000, 5).map(sample => F32(1e30).copysign(sample)), cents)
+  expect voice.next_block(100).all(sample => sample.abs() < 4e30)
 }
