@@ -43,7 +43,9 @@ pub fn Voice.new(take recording: Recording, semitones: F64, output_rate: SampleR
   claim never allocates
   claim never panics
   claim terminates
-  claim if succeeds { result.position() == 0 }
+  claim if succeeds {
+    result.position() == 0 and identical(result.recording, old recording)
+  }
 
   speed = speed.of_pitch(semitones, recording.sample_rate, output_rate)
   Voice { recording, output_rate, speed, band: band_for(speed), index: 0, fraction: 0 }
@@ -64,7 +66,11 @@ pub fn Voice.set_pitch(edit self, semitones: F64) fails PitchOutOfRange {
 }
 
 // Whether the note has passed the end of its recording. One with a loop never does.
-pub fn Voice.is_finished(self) -> Bool { @index >= @recording.end }
+pub fn Voice.is_finished(self) -> Bool {
+  claim result == (@recording.rewind == 0 and @position() >= @recording.end * one_sample)
+
+  @index >= @recording.end
+}
 
 // Overwrites `out` with the note's next samples, and returns how many there were. That's less than
 // `out.size` only if the note has finished, and then the rest of `out` is silence.
@@ -80,6 +86,7 @@ pub simd fn Voice.render(edit self, edit out: [F32]) -> Size {
 
   // The note moves on by exactly its speed for each sample, so with no loop, nothing is skipped.
   claim if @recording.rewind == 0 { @position() == (old self).position() + result * @speed }
+  claim identical(self, Voice { ..old self, index: @index, fraction: @fraction })
 
   filter = filters[@band]
   tape = @recording.tape.value[..]
