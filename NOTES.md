@@ -11,3 +11,14 @@ None.
 5. A note plays the whole recording and then stops, or goes round its loop without a click.
 6. Rendering is safe in my audio callback: it doesn't crash, hang or allocate.
 7. A recording or a pitch that can't be played is refused, and is never played as something else.
+
+## Other rules that a user would notice
+- A note has no delay: its first sample is centered on the recording's first, with silence before it.
+- A note with no loop lasts for the recording's size divided by its speed, rounded up. The filter doesn't ring on past that.
+- An empty recording is allowed, and its notes are finished from the start.
+- Samples after a loop's end are never played, though they're checked. A loop isn't crossfaded, so its ends have to meet.
+- A note at the recording's own pitch is filtered too, so it isn't an exact copy, and a bend through that pitch doesn't click.
+- A bend takes effect at once, with no glide. For a glide, bend a little before each block.
+- Output isn't clipped, and can overshoot the recording's peak near a sharp edge.
+- A sample below 1e-20 in size is played as 0.
+- A sample rate has to be above 0. Passing another is the caller's bug, and `SampleRate.of` checks one that's read from a file.

@@ -1,3 +1,82 @@
 # resampler
 
-A Stet package that lets a sampler play one recorded note across the keyboard.
+A Stet package that lets a sampler play one recorded note across the keyboard. A voice plays the recording at any pitch within five octaves of it, on a key or between two, through a polyphase windowed-sinc filter whose cutoff drops as the pitch rises, so high notes don't turn gritty.
+
+## Using it
+Add it to your project with `stet add PATH audio/resampler`, where PATH is this folder.
+
+```stet
+import audio/resampler { Loop, Recording, Voice }
+import math { tau }
+
+fn main() {
+  // A second of 440 Hz, whose second half repeats. Leave the Loop out to play it just once.
+  samples = List.filled_by(44_100, i => F32((tau * 440.0 * F64(i) / 44_100.0).sin()))
+  recording = Recording.new(samples, 44_100, Loop { start: 22_050, end: 44_100 })
+
+  // Seven semitones up, for an output at 48 kHz.
+  var voice = Voice.new(recording, 7.0, 48_000)
+  var block = [F32(0); 256]
+  _ = voice.render(edit block)
+
+  // Bend it up a quarter of a semitone, and go on.
+  voice.set_pitch(7.25)
+  count = voice.render(edit block)
+  Console.print("{count} samples, starting at {block[0].to_fixed(3)}")
+}
+```
+
+| Call | What it does |
+|-|-|
+| `Recording.new(samples, sample_rate, sustain)` | Copies one channel of samples. `sustain` is an optional `Loop`. It fails with `BadRecording` if a sample isn't a number from -1e30 to 1e30, or the loop is empty or outside the samples. |
+| `Voice.new(recording, semitones, output_rate)` | Starts a note. Voices share their recording's samples. It fails with `PitchOutOfRange` if the recording would play more than 32 times faster or slower, counting any difference in sample rates. |
+| `voice.render(edit out)` | Overwrites `out` with the next samples, and returns how many there were. After the note ends, the rest is silence. |
+| `voice.set_pitch(semitones)` | Bends the note from its next sample on. It fails as `Voice.new` does. |
+| `voice.is_finished()` | Says whether the note has ended. One with a loop never does, so fade it out and drop it. |
+
+Envelopes, panning and mixing are yours to add, as demo/main.stet does. For a stereo recording, play a voice for each channel. If voices live in an audio callback, keep a copy of the Recording outside it, since dropping the last one frees its samples.
+
+## The demo
+It synthesizes one plucked note, and plays a minute of Bach's Prelude in C on sixteen voices, in a tuning that puts most notes between keys.
+
+    stet build demo/main.stet -o tmp/demo
+    tmp/demo tmp/prelude.wav
+
+## How clean it is
+test/quality.stet measures these with test tones, at 241 pitches over the whole range, and fails if a stated figure isn't met. The limit is half the output's sample rate.
+
+| For | Stated | Worst measured |
+|-|-|-|
+| A tone that's pushed to 1.25 times the limit or more | Suppressed by 105 dB | 107.3 dB |
+| A tone that's pushed to the limit or anywhere past it | Suppressed by 93 dB | 94.2 dB |
+| The level of a tone up to 75% of the limit (18 kHz at 48 kHz) | Within 0.001 dB | 0.0004 dB |
+| The grit that's added to that tone | 95 dB below it | 96.8 dB |
+
+The last two rows are for tones that are also within 75% of the recording's own limit. Between 75% and the limit, the filter rolls off.
+
+There's a filter for each semitone of speed, with a Kaiser window. At the recording's speed or below it has 64 taps and 128 phases, and each octave up doubles the taps and halves the phases. A sample blends the two nearest phases. The tables are worked out when your program is built, and add about 2 MB to it.
+
+## How fast it is
+The dot product keeps four vectors of partial sums. These are nanoseconds for one sample of one voice, on one core of an AMD EPYC (Zen 5), from bench/main.stet.
+
+| Semitones up | 0 or lower | 12 | 24 | 36 | 60 |
+|-|-|-|-|-|-|
+| AVX-512 | 4.4 | 7.7 | 14 | 25 | 84 |
+| AVX2 | 5.2 | 9.6 | 18 | 35 | 142 |
+
+There, the demo plays its 62 seconds in 0.54 s. With a scalar loop that adds the products in order, it took 4.9 s.
+
+## What's proved
+- `Voice.new`, `render` and `set_pitch` never panic, hang or allocate, and the last two never free memory.
+- `render` leaves a block short only if the note has finished, and fills the rest with silence. A note with a loop never finishes.
+- A note with no loop starts at its first sample, and moves on by exactly its speed for each sample that `render` counts, whatever the blocks' sizes.
+- A voice's filter is one that's marked for its speed or a higher one. How well it filters is only measured.
+- A bend leaves the note's place alone, and one that's refused changes nothing.
+- A recording is refused exactly when it has a bad sample or a bad loop.
+
+## What's only tested
+- A note is the same, bit for bit, in blocks of any size.
+- Output is within 0.000001 of full scale of a plain version's (plain.tests), which works out each weight for itself and adds in order, in double precision.
+- A pitch's speed is right to 0.0001 cents, and one that's out of range is refused.
+- A loop sounds exactly as it would if it were written out, and a note with none stops at its recording's end.
+- The figures under "How clean it is".
