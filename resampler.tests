@@ -98,6 +98,13 @@ test "a long looped note is the same in blocks of any one size" {
   expect bits_of(joined) == bits_of(whole.next_block(joined.size))
 }
 
+test "every filter gives the same samples singly as in a block" {
+  var whole = start(noise(700, 6), 100 * each(-1..=60) - 37, Loop { start: 9, end: 700 })
+  var pieces = copy whole, joined = List<F32>()
+  for _ in 0..23 { joined.append(pieces.next_block(1)) }
+  expect bits_of(joined) == bits_of(whole.next_block(23))
+}
+
 // These are long enough to be rewound many times, which generated notes seldom are.
 test "a loop sounds exactly as it would if it were written out" {
   length = each(1, 2, 31, 32, 33, 100, 1500)
@@ -160,21 +167,20 @@ data Step { cents: Cents, size: BlockSize }
 type BlockSize = Int where 0 <= it <= 40
 type Steps = List<Step> where it.size <= 6
 
-fn expect_plain_output(shape: Shape, steps: [Step]) {
-  var voice = start(shape.samples(), 0, shape.sustain())
-  var plain = PlainVoice {
-    samples: shape.samples(),
-    loop_start: shape.attack,
-    loop_end: Int(shape.attack) + shape.looped,
-  }
+fn Shape.plain_voice(self) -> PlainVoice {
+  PlainVoice { samples: @samples(), loop_start: @attack, loop_end: Int(@attack) + @looped }
+}
 
+fn expect_near(block: [F32], expected: [F64]) {
+  for i, sample in block { expect F64(sample).is_near(expected[i], rounding_tolerance) }
+}
+
+fn expect_plain_output(shape: Shape, steps: [Step]) {
+  var voice = start(shape.samples(), 0, shape.sustain()), plain = shape.plain_voice()
   for step in steps {
     semitones = F64(step.cents) / 100.0
     voice.set_pitch(semitones)
-    expected = plain.play(semitones, step.size)
-    for i, sample in voice.next_block(step.size) {
-      expect F64(sample).is_near(expected[i], rounding_tolerance)
-    }
+    expect_near(voice.next_block(step.size), plain.play(semitones, step.size))
   }
 }
 
@@ -185,6 +191,13 @@ test "a voice agrees with the plain version" (shape: Shape, steps: Steps) {
 test "every filter agrees with the plain version" {
   steps = [Step { cents: 5900, size: 40 }, Step { cents: 100 * each(0..=60) - 37, size: 40 }]
   expect_plain_output(Shape { attack: 200, looped: 251, tail: 9 }, steps)
+}
+
+test "a long block agrees with the plain version" {
+  shape = Shape { attack: 250, looped: each(0, 3, 251), tail: 250 }
+  cents = each(-3100, -537, 0, 411, 1290)
+  var voice = start(shape.samples(), cents, shape.sustain()), plain = shape.plain_voice()
+  expect_near(voice.next_block(301), plain.play(F64(cents) / 100.0, 301))
 }
 
 test "voices that share a recording on several cores don't disturb each other" {
