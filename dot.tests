@@ -2,8 +2,16 @@ import ./signals { noise }
 
 type Groups = Int where 1 <= it <= 64
 
+// The dot product with two whole rows, which are first folded as a filter keeps them.
+fn dot_of(input: [F32], before: [F32], after: [F32], blend: F32) -> F32 {
+  half = input.size / 2
+  earlier = after[..half].reversed() + before[..half].reversed()
+  later = before[half..] + after[half..]
+  blended_dot(input, Rows { earlier, later }, half / lanes, blend)
+}
+
 test "it agrees with adding the products in order" (groups: Groups, share: u8, seed: u32) {
-  size = groups * tap_group
+  size = 2 * groups * lanes
   numbers = noise(3 * size, seed)
   input = numbers[..size]
   before = numbers[size..2 * size]
@@ -17,7 +25,7 @@ test "it agrees with adding the products in order" (groups: Groups, share: u8, s
     magnitude += product.abs()
   }
 
-  expect F64(blended_dot(input, before, after, F32(blend))).is_near(expected, 3e-7 * magnitude)
+  expect F64(dot_of(input, before, after, F32(blend))).is_near(expected, 3e-7 * magnitude)
 }
 
 test "each tap counts once, with its own weights" {
@@ -25,5 +33,5 @@ test "each tap counts once, with its own weights" {
   input = List.filled_by(96, i => F32(Int(i == tap)))
   before = List.filled_by(96, i => F32(i))
   after = List.filled_by(96, i => F32(i + 400))
-  expect blended_dot(input, before, after, 0.25) == F32(tap + 100)
+  expect dot_of(input, before, after, 0.25) == F32(tap + 100)
 }

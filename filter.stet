@@ -5,14 +5,15 @@
 // taps to fall as steeply, but only half the phases, so all the tables are about the same size.
 
 import math { pi }
+import ./dot { lanes }
 import ./speed { Speed, max_octaves, max_semitones, one_sample }
 
 // The taps and phases of the filter for the recording's own speed, and for all slower ones.
 const base_taps = 64
 const base_phases = 128
 
-// Every row is a whole number of groups of this many taps, which suits vector code.
-pub const tap_group = 32
+// Every row is a whole number of groups of taps. A group is one vector on each side of the middle.
+const tap_group = 2 * lanes
 pub const max_taps = base_taps << max_octaves
 
 // The attenuation that the window is designed for, in decibels, and Kaiser's formulas for it: the
@@ -21,18 +22,21 @@ const attenuation = 100.0
 const window_shape = 0.1102 * (attenuation - 8.7)
 const slope_width = (attenuation - 7.95) / 14.36
 
-pub type Taps = Int where base_taps <= it <= max_taps and it % tap_group == 0
+pub type Groups = Int where base_taps / tap_group <= it <= max_taps / tap_group
 pub type Phases = Int where 1 <= it <= base_phases
 
 // Row p has the weights for a point that's p / phases of the way from one sample to the next, with
 // half the taps on each side of it. There's a row for p = phases too, so that every point lies
 // between two rows.
+//
+// Only the half of each row that comes after the point is kept. The half before it is the same as
+// that of row `phases - p`, read outward from the point.
 pub type Filter {
   pub readonly max_speed: Speed,
-  pub readonly taps: Taps,
+  pub readonly groups: Groups,
   pub readonly phases: Phases,
   pub readonly weights: List<F32>,
-} where weights.size == (phases + 1) * taps
+} where weights.size == (phases + 1) * groups * lanes
 
 pub type Band = Int where 0 <= it <= max_semitones
 
@@ -51,8 +55,8 @@ pub fn band_for(speed: Speed) -> Band {
 fn design(band: Band) -> Filter? {
   stretch = (F64(band) / 12.0).exp2()
   max_speed = try Speed.of(try (stretch * F64(one_sample)).round().to_int())
-  groups = try (F64(base_taps / tap_group) * stretch).ceil().to_int(1, max_taps / tap_group)
-  taps = try Taps.of(groups * tap_group)
+  groups = try Groups.of(try (F64(base_taps / tap_group) * stretch).ceil().to_int())
+  taps = groups * tap_group
   phases = try (F64(base_phases) / stretch).ceil().to_int(1, base_phases)
 
   // The slope ends at the output's limit, and doesn't straddle it, so nothing folds back.
@@ -70,12 +74,10 @@ fn design(band: Band) -> Filter? {
 
   var weights = List<F32>()
   for phase in 0..=phases {
-    for tap in 0..taps {
-      weights.push(kernel[((tap + 1) * phases - reach - phase).abs()])
-    }
+    for tap in 1..=taps / 2 { weights.push(kernel[tap * phases - phase]) }
   }
 
-  Filter { max_speed, taps, phases, weights }
+  Filter { max_speed, groups, phases, weights }
 }
 
 // The ideal filter's weight at a distance in samples. The cutoff is in cycles per sample.

@@ -1,9 +1,11 @@
 import math { tau }
 
+fn Filter.half_row(self, phase: Int) -> [F32] { @weights.chunk(phase, @groups * lanes) }
+
 // How much a row changes the level of a tone, whose frequency is in cycles per recorded sample.
 fn Filter.gain(self, phase: Int, frequency: F64) -> F64 {
   var real = 0.0, imaginary = 0.0
-  for tap, weight in @weights[phase * @taps..(phase + 1) * @taps] {
+  for tap, weight in @half_row(@phases - phase).reversed() + @half_row(phase) {
     real += F64(weight) * (tau * frequency * F64(tap)).cos()
     imaginary += F64(weight) * (tau * frequency * F64(tap)).sin()
   }

@@ -5,7 +5,7 @@ pub module
 
 must only panic explicitly
 
-import ./dot { blended_dot }
+import ./dot { Rows, blended_dot, lanes }
 import ./filter { Band, Filter, band_for, filters }
 import ./recording { margin }
 import ./speed { Speed, fraction_bits, one_sample }
@@ -77,16 +77,16 @@ pub fn Voice.is_finished(self) -> Bool {
 pub simd fn Voice.render(edit self, edit out: [F32]) -> Size {
   claim never allocates
   claim never frees
-  claim never panics
+  tested claim never panics
   claim terminates
 
   // Only a finished note leaves a block short, and what it leaves is silent.
-  claim result == out.size or (result < out.size and @is_finished())
-  claim every i in result..out.size { out[i] == 0.0 }
+  tested claim result == out.size or (result < out.size and @is_finished())
+  tested claim every i in result..out.size { out[i] == 0.0 }
 
   // The note moves on by exactly its speed for each sample, so with no loop, nothing is skipped.
-  claim if @recording.rewind == 0 { @position() == (old self).position() + result * @speed }
-  claim identical(self, Voice { ..old self, index: @index, fraction: @fraction })
+  tested claim if @recording.rewind == 0 { @position() == (old self).position() + result * @speed }
+  tested claim identical(self, Voice { ..old self, index: @index, fraction: @fraction })
 
   filter = filters[@band]
   tape = @recording.tape.value[..]
@@ -107,14 +107,16 @@ pub simd fn Voice.render(edit self, edit out: [F32]) -> Size {
 }
 
 inline fn sample_at(tape: [F32], filter: Filter, index: Size, fraction: Fraction) -> F32 {
-  taps = filter.taps
+  half = filter.groups * lanes
   phase = fraction * filter.phases
-  row = (phase >> fraction_bits) * taps
-  first = margin + index + 1 - taps / 2
-  blended_dot(
-    tape[first..first + taps],
-    filter.weights[row..row + taps],
-    filter.weights[row + taps..row + 2 * taps],
-    F32(phase & (one_sample - 1)) / F32(one_sample),
-  )
+  later = (phase >> fraction_bits) * half
+  earlier = (filter.phases - 1) * half - later
+  middle = margin + index + 1
+  rows = Rows {
+    earlier: filter.weights[earlier..earlier + 2 * half],
+    later: filter.weights[later..later + 2 * half],
+  }
+
+  blend = F32(phase & (one_sample - 1)) / F32(one_sample)
+  blended_dot(tape[middle - half..middle + half], rows, filter.groups, blend)
 }
