@@ -2,6 +2,10 @@
 
 pub const lanes = 16
 
+// Up to this many groups of taps, the processor works on several samples at once, so a multiply-add
+// seldom waits for the one before it. A longer filter needs more partial sums to keep it busy.
+const most_overlapped = 16
+
 // One AVX-512 vector, or two of AVX2's.
 pub type Lanes = [F32; lanes]
 
@@ -10,52 +14,55 @@ pub type Lanes = [F32; lanes]
 // `earlier` is the mirror image, so it has them the other way round.
 pub data Rows { earlier: [F32], later: [F32] }
 
-// Four vectors of partial sums, for each side of the point and each of the two phases, so that a
-// multiply-add seldom waits for the one before it.
-type Sums {
-  earlier_before: Lanes = [F32(0); lanes],
-  earlier_after: Lanes = [F32(0); lanes],
-  later_before: Lanes = [F32(0); lanes],
-  later_after: Lanes = [F32(0); lanes],
-}
+// The partial sums of one sample, for the phase before its point and the phase after it.
+pub type Sums { before: Lanes = [F32(0); lanes], after: Lanes = [F32(0); lanes] }
 
-// The dot product of `input` with a row that's `blend` of the way from one phase to the next. The
+// The dot products of `input` with the two rows, whose lanes are still to be added by `totals`. The
 // point is in the middle of `input`.
 //
 // The order of the additions depends only on the number of taps, which is why a sample is the same
 // whatever block it falls in. The outer taps come first, since their products are the smallest.
-pub inline fn blended_dot(input: [F32], rows: Rows, groups: Size, blend: F32) -> F32 {
+pub inline fn partial_sums(input: [F32], rows: Rows, groups: Size) -> Sums {
   require input.size == 2 * groups * lanes
   require rows.earlier.size == input.size, rows.later.size == input.size
 
   half = groups * lanes
   var sums = Sums {}
-  for group in reverse 0..groups {
-    tap = group * lanes
-    sums.add(backward(input, half - tap), forward(input, half + tap), rows, half, tap)
+  if groups <= most_overlapped {
+    for group in reverse 0..groups {
+      sums.add_later(input, rows, half, group * lanes)
+      sums.add_earlier(input, rows, half, group * lanes)
+    }
+  } else {
+    var later = Sums {}
+    for group in reverse 0..groups {
+      sums.add_earlier(input, rows, half, group * lanes)
+      later.add_later(input, rows, half, group * lanes)
+    }
+
+    for k in 0..lanes { sums.before[k] += later.before[k] }
+    for k in 0..lanes { sums.after[k] += later.after[k] }
   }
 
-  total(sums.blended(blend))
+  sums
 }
 
-// Adds the products for one group of taps, which starts `tap` samples out from the point.
-inline fn Sums.add(edit self, earlier: Lanes, later: Lanes, rows: Rows, half: Size, tap: Size) {
-  require tap + lanes <= half, rows.earlier.size == 2 * half, rows.later.size == 2 * half
+// Adds the products for a vector of taps that starts `tap` samples before the point.
+inline fn Sums.add_earlier(edit self, input: [F32], rows: Rows, half: Size, tap: Size) {
+  require tap + lanes <= half, input.size == 2 * half, rows.earlier.size == 2 * half
 
-  add_products(edit @earlier_before, earlier, forward(rows.earlier, half + tap))
-  add_products(edit @earlier_after, earlier, forward(rows.earlier, tap))
-  add_products(edit @later_before, later, forward(rows.later, tap))
-  add_products(edit @later_after, later, forward(rows.later, half + tap))
+  samples = backward(input, half - tap)
+  add_products(edit @before, samples, forward(rows.earlier, half + tap))
+  add_products(edit @after, samples, forward(rows.earlier, tap))
 }
 
-inline fn Sums.blended(self, blend: F32) -> Lanes {
-  var blended = [F32(0); lanes]
-  for k in 0..lanes {
-    from = @earlier_before[k] + @later_before[k]
-    blended[k] = blend.mul_add(@earlier_after[k] + @later_after[k] - from, from)
-  }
+// Adds the products for a vector of taps that starts `tap` samples after the point.
+inline fn Sums.add_later(edit self, input: [F32], rows: Rows, half: Size, tap: Size) {
+  require tap + lanes <= half, input.size == 2 * half, rows.later.size == 2 * half
 
-  blended
+  samples = forward(input, half + tap)
+  add_products(edit @before, samples, forward(rows.later, tap))
+  add_products(edit @after, samples, forward(rows.later, half + tap))
 }
 
 inline fn add_products(edit sums: Lanes, input: Lanes, weights: Lanes) {
@@ -81,10 +88,32 @@ inline fn backward(numbers: [F32], end: Size) -> Lanes {
   vector
 }
 
-// Adds the lanes by halves, which takes one vector instruction for each halving.
-inline fn total(sums: Lanes) -> F32 {
-  var eight = [F32(0); 8], four = [F32(0); 4]
-  for k in 0..8 { eight[k] = sums[k] + sums[k + 8] }
-  for k in 0..4 { four[k] = eight[k] + eight[k + 4] }
-  (four[0] + four[2]) + (four[1] + four[3])
+// Finishes four samples at once, each in the same way. Lane k of `blends` says how far sample k % 4
+// is from one phase to the next.
+pub inline fn totals(a: Sums, b: Sums, c: Sums, d: Sums, blends: Lanes) -> [F32; 4] {
+  before = add_neighbors(add_neighbors(a.before, b.before), add_neighbors(c.before, d.before))
+  after = add_neighbors(add_neighbors(a.after, b.after), add_neighbors(c.after, d.after))
+  var quarters = [F32(0); lanes]
+  for k in 0..lanes {
+    quarters[k] = blends[k].mul_add(after[k] - before[k], before[k])
+  }
+
+  var halves = [F32(0); 8], wholes = [F32(0); 4]
+  for k in 0..8 { halves[k] = quarters[k] + quarters[k + 8] }
+  for k in 0..4 { wholes[k] = halves[k] + halves[k + 4] }
+  wholes
+}
+
+// Each four lanes of the result are a0 + a1, a2 + a3, b0 + b1 and b2 + b3, from the same four
+// lanes.
+inline fn add_neighbors(a: Lanes, b: Lanes) -> Lanes {
+  var both = [F32(0); 2 * lanes], sums = [F32(0); lanes]
+  for k in 0..lanes { both[k] = a[k] }
+  for k in 0..lanes { both[lanes + k] = b[k] }
+  for k in 0..lanes {
+    left = (k & 12) + (k & 2) * 8 + (k & 1) * 2
+    sums[k] = both[left] + both[left + 1]
+  }
+
+  sums
 }

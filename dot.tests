@@ -7,7 +7,8 @@ fn dot_of(input: [F32], before: [F32], after: [F32], blend: F32) -> F32 {
   half = input.size / 2
   earlier = after[..half].reversed() + before[..half].reversed()
   later = before[half..] + after[half..]
-  blended_dot(input, Rows { earlier, later }, half / lanes, blend)
+  sums = partial_sums(input, Rows { earlier, later }, half / lanes)
+  totals(sums, sums, sums, sums, [blend; lanes])[0]
 }
 
 test "it agrees with adding the products in order" (groups: Groups, share: u8, seed: u32) {
@@ -34,4 +35,15 @@ test "each tap counts once, with its own weights" {
   before = List.filled_by(96, i => F32(i))
   after = List.filled_by(96, i => F32(i + 400))
   expect dot_of(input, before, after, 0.25) == F32(tap + 100)
+}
+
+test "each lane counts once, toward its own sample and with its own blend" {
+  which = each(0..4)
+  lane = each(0..lanes)
+  var sums = [Sums {}; 4], blends = [F32(0); lanes], expected = [F32(0); 4]
+  for k in 0..lanes { blends[k] = F32(k % 4) / 4.0 }
+  sums[which].before[lane] = 1.0
+  sums[which].after[lane] = 5.0
+  expected[which] = F32(1 + which)
+  expect totals(sums[0], sums[1], sums[2], sums[3], blends) == expected
 }

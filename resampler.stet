@@ -5,19 +5,16 @@ pub module
 
 must only panic explicitly
 
-import ./dot { Rows, blended_dot, lanes }
-import ./filter { Band, Filter, band_for, filters }
-import ./recording { margin }
-import ./speed { Speed, fraction_bits, one_sample }
+import ./filter { Band, band_for, filters }
+import ./recording
+import ./run { Length, Run, longest_run }
+import ./speed { Fraction, Speed, fraction_bits, one_sample }
 
 pub type Recording = recording.Recording
 pub type Loop = recording.Loop
 pub type SampleRate = speed.SampleRate
 pub type BadRecording = recording.BadRecording
 pub type PitchOutOfRange = speed.PitchOutOfRange
-
-// A part of a sample, in fixed point.
-type Fraction = Int where 0 <= it < one_sample
 
 // One note that's being played. Its next sample is taken from `fraction` past position `index` of
 // the recording.
@@ -88,35 +85,28 @@ pub simd fn Voice.render(edit self, edit out: [F32]) -> Size {
   tested claim if @recording.rewind == 0 { @position() == (old self).position() + result * @speed }
   tested claim identical(self, Voice { ..old self, index: @index, fraction: @fraction })
 
-  filter = filters[@band]
-  tape = @recording.tape.value[..]
-  var index = @index, fraction = @fraction, count: Size = 0
-  while count < out.size and index < @recording.end {
-    out[count] = sample_at(tape, filter, index, fraction)
-    count += 1
-    moved = fraction + @speed
-    index += moved >> fraction_bits
-    fraction = moved & (one_sample - 1)
-    if index >= @recording.end { index -= @recording.rewind }
+  var count: Size = 0
+  while count < out.size and @index < @recording.end {
+    length = @samples_before_end(min(out.size - count, longest_run))
+    run = Run { tape: @recording.tape.value[@index..], start: @fraction, speed: @speed }
+    run.render(filters[@band], edit out[count..count + length])
+    count += length
+
+    moved = @fraction + length * @speed
+    index = @index + (moved >> fraction_bits)
+    @index = if index < @recording.end { index } else { index - @recording.rewind }
+    @fraction = moved & (one_sample - 1)
   }
 
-  @index = index
-  @fraction = fraction
   out[count..].fill(0.0)
   count
 }
 
-inline fn sample_at(tape: [F32], filter: Filter, index: Size, fraction: Fraction) -> F32 {
-  half = filter.groups * lanes
-  phase = fraction * filter.phases
-  later = (phase >> fraction_bits) * half
-  earlier = (filter.phases - 1) * half - later
-  middle = margin + index + 1
-  rows = Rows {
-    earlier: filter.weights[earlier..earlier + 2 * half],
-    later: filter.weights[later..later + 2 * half],
-  }
+// How many of the next samples come before the note has to stop or rewind.
+inline fn Voice.samples_before_end(self, wanted: Length) -> Length {
+  require wanted > 0, @index < @recording.end
 
-  blend = F32(phase & (one_sample - 1)) / F32(one_sample)
-  blended_dot(tape[middle - half..middle + half], rows, filter.groups, blend)
+  left = @recording.end - @index
+  if (@fraction + (wanted - 1) * @speed) >> fraction_bits < left { return wanted }
+  (left * one_sample - @fraction).ceil_div(@speed)
 }

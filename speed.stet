@@ -4,6 +4,9 @@
 pub const fraction_bits = 32
 pub const one_sample = 1 << fraction_bits
 
+// A part of a sample.
+pub type Fraction = Int where 0 <= it < one_sample
+
 // How far a recording can be moved up or down.
 pub const max_octaves = 5
 pub const max_semitones = 12 * max_octaves

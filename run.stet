@@ -1,0 +1,134 @@
+// Renders a run, which is a stretch of a note in which it doesn't end, rewind or bend. Nearly all
+// of the time goes here, and most of that on loading vectors.
+
+import ./dot { Lanes, Rows, Sums, lanes, partial_sums, totals }
+import ./filter { Filter, Groups, Phases }
+import ./recording { margin }
+import ./speed { Fraction, Speed, fraction_bits, one_sample }
+
+// This keeps a position within a run small. A longer block is several runs.
+pub const longest_run = 4096
+
+pub type Length = Int where 0 <= it <= longest_run
+
+// A position in fixed point, counted from `tape[margin]`.
+type Position = Size
+
+// Its first sample is taken from position `start`.
+pub data Run { tape: [F32], start: Fraction, speed: Speed }
+
+inline fn Run.position(self, sample: Length) -> Position { @start + sample * @speed }
+
+// Whether the tape has a margin on each side of a position.
+inline fn Run.reaches(self, position: Int) -> Bool {
+  (position >> fraction_bits) + 2 * margin < @tape.size
+}
+
+inline fn Run.has_room_for(self, length: Length) -> Bool { @reaches(@position(length) - @speed) }
+
+// Call it from a `simd fn`.
+pub inline fn Run.render(self, filter: Filter, edit out: [F32]) {
+  require out.size <= longest_run, @has_room_for(out.size)
+
+  // Each length of filter for up to three octaves gets its own copy of the code, with no loop over
+  // the taps in it.
+  match filter.groups {
+    2 => @render_with(filter, 2, edit out)
+    3 => @render_with(filter, 3, edit out)
+    4 => @render_with(filter, 4, edit out)
+    5 => @render_with(filter, 5, edit out)
+    6 => @render_with(filter, 6, edit out)
+    7 => @render_with(filter, 7, edit out)
+    8 => @render_with(filter, 8, edit out)
+    9 => @render_with(filter, 9, edit out)
+    10 => @render_with(filter, 10, edit out)
+    11 => @render_with(filter, 11, edit out)
+    12 => @render_with(filter, 12, edit out)
+    13 => @render_with(filter, 13, edit out)
+    14 => @render_with(filter, 14, edit out)
+    15 => @render_with(filter, 15, edit out)
+    16 => @render_with(filter, 16, edit out)
+    else => @render_with(filter, filter.groups, edit out)
+  }
+}
+
+inline fn Run.render_with(self, filter: Filter, groups: Groups, edit out: [F32]) {
+  require groups == filter.groups, out.size <= longest_run, @has_room_for(out.size)
+
+  in_fours = out.size - out.size % 4
+  if in_fours > 0 { @render_fours(filter, groups, edit out[..in_fours]) }
+
+  // The last few go through the same additions, so a sample doesn't depend on where its block ends.
+  for i in in_fours..out.size {
+    position = @position(i)
+    sums = @sums_at(position, filter, groups)
+    blend = F32(u32.wrap(position * filter.phases)) / F32(one_sample)
+    out[i] = totals(sums, sums, sums, sums, [blend; lanes])[0]
+  }
+}
+
+// Four samples share the work of adding up their lanes.
+inline fn Run.render_fours(self, filter: Filter, groups: Groups, edit out: [F32]) {
+  require groups == filter.groups, out.size <= longest_run, @has_room_for(out.size)
+
+  var position: Position = @start, blends = Blends.of(self, filter.phases)
+  for four in 0..out.size / 4 {
+    invariant position == @start + 4 * four * @speed
+
+    @prefetch(position, groups)
+    samples = totals(
+      @sums_at(position, filter, groups),
+      @sums_at(position + @speed, filter, groups),
+      @sums_at(position + 2 * @speed, filter, groups),
+      @sums_at(position + 3 * @speed, filter, groups),
+      blends.next(),
+    )
+
+    for k in 0..4 { out[4 * four + k] = samples[k] }
+    position += 4 * @speed
+  }
+}
+
+// Asks for input that's 128 samples of output away or a little more, since a filter has two groups
+// or so for each unit of speed. With many voices taking turns, the processor doesn't foresee it.
+// Four samples use up one cache line at four times the recording's speed, and two at eight times.
+inline fn Run.prefetch(self, position: Position, groups: Groups) {
+  ahead = margin + (position >> fraction_bits) + groups * (lanes + 64)
+  @tape.prefetch(ahead)
+  if groups > 8 { @tape.prefetch(ahead + lanes) }
+}
+
+inline fn Run.sums_at(self, position: Position, filter: Filter, groups: Groups) -> Sums {
+  require groups == filter.groups, @reaches(position)
+
+  half = groups * lanes
+  middle = margin + (position >> fraction_bits) + 1
+  phase = ((position & (one_sample - 1)) * filter.phases) >> fraction_bits
+  later = phase * half
+  earlier = (filter.phases - 1) * half - later
+  rows = Rows {
+    earlier: filter.weights[earlier..earlier + 2 * half],
+    later: filter.weights[later..later + 2 * half],
+  }
+
+  partial_sums(@tape[middle - half..middle + half], rows, groups)
+}
+
+// How far each of four samples is from one phase to the next, in the lanes where `totals` wants it.
+// That's the fraction in its position times the phases, so the whole part is meant to wrap away.
+type Blends { fractions: [u32; lanes], stride: u32 }
+
+inline fn Blends.of(run: Run, phases: Phases) -> Blends {
+  first = u32.wrap(run.start * phases)
+  step = u32.wrap(run.speed * phases)
+  var fractions = [u32(0); lanes]
+  for k in 0..lanes { fractions[k] = first +% u32(k & 3) *% step }
+  Blends { fractions, stride: 4 *% step }
+}
+
+inline fn Blends.next(edit self) -> Lanes {
+  var blends = [F32(0); lanes]
+  for k in 0..lanes { blends[k] = F32(@fractions[k]) / F32(one_sample) }
+  for k in 0..lanes { @fractions[k] = @fractions[k] +% @stride }
+  blends
+}
