@@ -51,6 +51,14 @@ pub fn band_for(speed: Speed) -> Band {
   filters.find_where(filter => speed <= filter.max_speed) else never
 }
 
+// The same answer as `band_for`, which is quicker if it's `last`, as it usually is in a vibrato.
+pub fn band_after_bend(speed: Speed, last: Band) -> Band {
+  claim speed <= filters[result].max_speed
+
+  is_same = speed <= filters[last].max_speed and (last == 0 or speed > filters[last - 1].max_speed)
+  if is_same { last } else { band_for(speed) }
+}
+
 // Returns none if the constants above don't fit together.
 fn design(band: Band) -> Filter? {
   stretch = (F64(band) / 12.0).exp2()

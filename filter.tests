@@ -47,5 +47,12 @@ test "each key has its own band, and a pitch just above it has the next" {
   expect band_for(speed.of_pitch(F64(key) + 0.001, 44_100, 44_100)) == key + 1
 }
 
+test "a bend gets the band that a new note would, even at a band's very edge" {
+  edge = filters[each(0..max_semitones)].max_speed
+  for speed in [edge - 1, edge, edge + 1] {
+    for last in 0..=max_semitones { expect band_after_bend(speed, last) == band_for(speed) }
+  }
+}
+
 expect band_for(one_sample / 32) == 0
 expect band_for(one_sample * 32) == max_semitones

@@ -5,7 +5,7 @@ pub module
 
 must only panic explicitly
 
-import ./filter { Band, band_for, filters }
+import ./filter { Band, band_after_bend, band_for, filters }
 import ./recording
 import ./run { Length, Run, longest_run }
 import ./speed { Fraction, Speed, fraction_bits, one_sample }
@@ -59,7 +59,7 @@ pub fn Voice.set_pitch(edit self, semitones: F64) fails PitchOutOfRange {
   claim identical(self, Voice { ..old self, speed: @speed, band: @band })
 
   @speed = speed.of_pitch(semitones, @recording.sample_rate, @output_rate)
-  @band = band_for(@speed)
+  @band = band_after_bend(@speed, @band)
 }
 
 // Whether the note has passed the end of its recording. One with a loop never does.
