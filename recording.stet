@@ -58,7 +58,7 @@ pub fn Recording.new(samples: [F32], sample_rate: SampleRate, sustain: Loop? = n
   }
 
   part = sustain else {
-    var tape = start_tape(samples)
+    var tape = start_tape(samples, samples.size + 2 * margin)
     tape.grow_by(margin, 0.0)
     return Recording { sample_rate, tape: Frozen.of(tape), end: samples.size, rewind: 0 }
   }
@@ -70,13 +70,17 @@ pub fn Recording.new(samples: [F32], sample_rate: SampleRate, sustain: Loop? = n
   length = part.end - part.start
   rewind = longest_step.round_up(length)
   end = part.start + margin + rewind
-  var tape = start_tape(samples[..part.end])
+  var tape = start_tape(samples[..part.end], end + 2 * margin)
   for at in tape.size..end + 2 * margin { tape.push(tape[at - length]) }
   Recording { sample_rate, tape: Frozen.of(tape), end, rewind }
 }
 
-fn start_tape(samples: [F32]) -> List<F32> {
-  var tape = List.filled(margin, F32(0))
+// The tape is given all its room at once. Growing it would leave freed blocks and spare room
+// behind.
+simd fn start_tape(samples: [F32], full_size: Int) -> List<F32> {
+  var tape = List<F32>()
+  tape.reserve_exact(full_size)
+  tape.grow_by(margin, 0.0)
   for sample in samples {
     tape.push(if sample.abs() < quietest { 0.0 } else { sample })
   }
