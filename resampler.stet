@@ -74,16 +74,16 @@ pub fn Voice.is_finished(self) -> Bool {
 pub simd fn Voice.render(edit self, edit out: [F32]) -> Size {
   claim never allocates
   claim never frees
-  tested claim never panics
+  claim never panics
   claim terminates
 
   // Only a finished note leaves a block short, and what it leaves is silent.
-  tested claim result == out.size or (result < out.size and @is_finished())
-  tested claim every i in result..out.size { out[i] == 0.0 }
+  claim result == out.size or (result < out.size and @is_finished())
+  claim every i in result..out.size { out[i] == 0.0 }
 
   // The note moves on by exactly its speed for each sample, so with no loop, nothing is skipped.
-  tested claim if @recording.rewind == 0 { @position() == (old self).position() + result * @speed }
-  tested claim identical(self, Voice { ..old self, index: @index, fraction: @fraction })
+  claim if @recording.rewind == 0 { @position() == (old self).position() + result * @speed }
+  claim identical(self, Voice { ..old self, index: @index, fraction: @fraction })
 
   var count: Size = 0
   while count < out.size and @index < @recording.end {

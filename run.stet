@@ -75,6 +75,10 @@ inline fn Run.render_fours(self, filter: Filter, groups: Groups, edit out: [F32]
   for four in 0..out.size / 4 {
     invariant position == @start + 4 * four * @speed
 
+    // The last of the four is no further along than the run's last sample.
+    prove (4 * four + 4) * @speed <= out.size * @speed
+    prove @reaches(position + 3 * @speed)
+
     @prefetch(position, groups)
     samples = totals(
       @sums_at(position, filter, groups),
