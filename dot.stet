@@ -14,6 +14,10 @@ pub type Lanes = [F32; lanes]
 // `earlier` is the mirror image, so it has them the other way round.
 pub data Rows { earlier: [F32], later: [F32] }
 
+pub inline fn Rows.has_groups(self, groups: Size) -> Bool {
+  @earlier.size == 2 * groups * lanes and @later.size == 2 * groups * lanes
+}
+
 // The partial sums of one sample, for the phase before its point and the phase after it.
 pub type Sums { before: Lanes = [F32(0); lanes], after: Lanes = [F32(0); lanes] }
 
@@ -23,8 +27,7 @@ pub type Sums { before: Lanes = [F32(0); lanes], after: Lanes = [F32(0); lanes] 
 // The order of the additions depends only on the number of taps, which is why a sample is the same
 // whatever block it falls in. The outer taps come first, since their products are the smallest.
 pub inline fn partial_sums(input: [F32], rows: Rows, groups: Size) -> Sums {
-  require input.size == 2 * groups * lanes
-  require rows.earlier.size == input.size, rows.later.size == input.size
+  require input.size == 2 * groups * lanes, rows.has_groups(groups)
 
   half = groups * lanes
   var sums = Sums {}

@@ -61,19 +61,25 @@ inline fn Run.render_with(self, filter: Filter, groups: Groups, edit out: [F32])
   // The last few go through the same additions, so a sample doesn't depend on where its block ends.
   for i in in_fours..out.size {
     position = @position(i)
-    sums = @sums_at(position, filter, groups)
+    sums = @sums_at(position, rows_at(position, filter, groups), groups)
     blend = F32(u32.wrap(position * filter.phases)) / F32(one_sample)
     out[i] = totals(sums, sums, sums, sums, [blend; lanes])[0]
   }
 }
 
 // Four samples share the work of adding up their lanes.
+//
+// Their rows are found a pass ahead, so that each is kept as a plain pointer. Otherwise every
+// multiply-add gets an indexed address, which Intel's processors issue as two operations.
 inline fn Run.render_fours(self, filter: Filter, groups: Groups, edit out: [F32]) {
   require groups == filter.groups, out.size <= longest_run, @has_room_for(out.size)
 
   var position: Position = @start, blends = Blends.of(self, filter.phases)
+  var rows = @four_rows_at(position, filter, groups)
   for four in 0..out.size / 4 {
     invariant position == @start + 4 * four * @speed
+    invariant rows.0.has_groups(groups), rows.1.has_groups(groups)
+    invariant rows.2.has_groups(groups), rows.3.has_groups(groups)
 
     // The last of the four is no further along than the run's last sample.
     prove (4 * four + 4) * @speed <= out.size * @speed
@@ -81,15 +87,16 @@ inline fn Run.render_fours(self, filter: Filter, groups: Groups, edit out: [F32]
 
     @prefetch(position, groups)
     samples = totals(
-      @sums_at(position, filter, groups),
-      @sums_at(position + @speed, filter, groups),
-      @sums_at(position + 2 * @speed, filter, groups),
-      @sums_at(position + 3 * @speed, filter, groups),
+      @sums_at(position, rows.0, groups),
+      @sums_at(position + @speed, rows.1, groups),
+      @sums_at(position + 2 * @speed, rows.2, groups),
+      @sums_at(position + 3 * @speed, rows.3, groups),
       blends.next(),
     )
 
     for k in 0..4 { out[4 * four + k] = samples[k] }
     position += 4 * @speed
+    rows = @four_rows_at(position, filter, groups)
   }
 }
 
@@ -102,20 +109,42 @@ inline fn Run.prefetch(self, position: Position, groups: Groups) {
   if groups > 8 { @tape.prefetch(ahead + lanes) }
 }
 
-inline fn Run.sums_at(self, position: Position, filter: Filter, groups: Groups) -> Sums {
-  require groups == filter.groups, @reaches(position)
+inline fn Run.sums_at(self, position: Position, rows: Rows, groups: Groups) -> Sums {
+  require rows.has_groups(groups), @reaches(position)
 
   half = groups * lanes
   middle = margin + (position >> fraction_bits) + 1
+  partial_sums(@tape[middle - half..middle + half], rows, groups)
+}
+
+inline fn Run.four_rows_at(
+  self,
+  position: Position,
+  filter: Filter,
+  groups: Groups,
+) -> (Rows, Rows, Rows, Rows) {
+  require groups == filter.groups
+
+  (
+    rows_at(position, filter, groups),
+    rows_at(position + @speed, filter, groups),
+    rows_at(position + 2 * @speed, filter, groups),
+    rows_at(position + 3 * @speed, filter, groups),
+  )
+}
+
+// Only the position's fraction matters, so it may be past the run's end.
+inline fn rows_at(position: Position, filter: Filter, groups: Groups) -> Rows {
+  require groups == filter.groups
+
+  half = groups * lanes
   phase = ((position & (one_sample - 1)) * filter.phases) >> fraction_bits
   later = phase * half
   earlier = (filter.phases - 1) * half - later
-  rows = Rows {
+  Rows {
     earlier: filter.weights[earlier..earlier + 2 * half],
     later: filter.weights[later..later + 2 * half],
   }
-
-  partial_sums(@tape[middle - half..middle + half], rows, groups)
 }
 
 // How far each of four samples is from one phase to the next, in the lanes where `totals` wants it.
