@@ -107,15 +107,15 @@ pub inline fn totals(a: Sums, b: Sums, c: Sums, d: Sums, blends: Lanes) -> [F32;
   wholes
 }
 
-// Each four lanes of the result are a0 + a1, a2 + a3, b0 + b1 and b2 + b3, from the same four
-// lanes.
+// Each four lanes of the result are a0 + a1, a3 + a2, b0 + b1 and b3 + b2, from the same four
+// lanes. In that order, the compiler picks a shuffle that needs no vector of indexes.
 inline fn add_neighbors(a: Lanes, b: Lanes) -> Lanes {
   var both = [F32(0); 2 * lanes], sums = [F32(0); lanes]
   for k in 0..lanes { both[k] = a[k] }
   for k in 0..lanes { both[lanes + k] = b[k] }
   for k in 0..lanes {
-    left = (k & 12) + (k & 2) * 8 + (k & 1) * 2
-    sums[k] = both[left] + both[left + 1]
+    outer = (k & 12) + (k & 2) * 8 + (k & 1) * 3
+    sums[k] = both[outer] + both[outer ^ 1]
   }
 
   sums
