@@ -47,29 +47,31 @@ test/quality.stet measures these with test tones, at 241 pitches over the whole 
 
 | For | Stated | Worst measured |
 |-|-|-|
-| A tone that's pushed to 1.25 times the limit or more | Suppressed by 105 dB | 107.3 dB |
+| A tone that's pushed to 1.25 times the limit or more | Suppressed by 105 dB | 107.4 dB |
 | A tone that's pushed to the limit or anywhere past it | Suppressed by 93 dB | 94.2 dB |
 | The level of a tone up to 75% of the limit (18 kHz at 48 kHz) | Within 0.001 dB | 0.0004 dB |
-| The grit that's added to that tone | 95 dB below it | 96.8 dB |
+| The grit that's added to that tone | 95 dB below it | 96.7 dB |
 
 The last two rows are for tones that are also within 75% of the recording's own limit. Between 75% and the limit, the filter rolls off.
 
-There's a filter for each semitone of speed, with a Kaiser window. At the recording's speed or below it has 64 taps and 128 phases, and each octave up doubles the taps and halves the phases. A sample blends the two nearest phases. The tables are worked out when your program is built, and add about 2 MB to it.
+There's a filter for each semitone of speed, with a Kaiser window. At the recording's speed or below it has 64 taps and 128 phases, and each octave up doubles the taps and halves the phases. A sample blends the two nearest phases. The tables are worked out when your program is built. They add 1.2 MB to it, and the code adds nearly 1 MB.
 
 ## How fast it is
-The dot product keeps four vectors of partial sums. These are nanoseconds for one sample of one voice, on one core of an AMD EPYC (Zen 5), from bench/main.stet.
+A voice works on four samples at a time, each with two vectors of partial sums, or four if it's more than three octaves up. These are nanoseconds for one sample of one voice, on one core of an Intel Xeon (Emerald Rapids), as the best of three runs of bench/main.stet.
 
 | Semitones up | 0 or lower | 12 | 24 | 36 | 60 |
 |-|-|-|-|-|-|
-| AVX-512 | 4.4 | 7.7 | 14 | 25 | 84 |
-| AVX2 | 5.2 | 9.6 | 18 | 35 | 142 |
+| AVX-512 | 4.3 | 7.4 | 14 | 25 | 119 |
+| AVX2 | 6.1 | 13 | 22 | 44 | 162 |
 
-There, the demo plays its 62 seconds in 0.54 s. With a scalar loop that adds the products in order, it took 4.9 s.
+There, the demo plays its 62 seconds in 0.7 s. bench/piece.stet plays three minutes on 64 voices in about 5 s, with a peak of 33 MB, most of which is its 24 recordings.
+
+Render blocks of 16 samples or more if you can. A sample that's rendered by itself costs two to four times as much, as bench/odd.stet shows.
 
 ## What's proved
 - `Voice.new`, `render` and `set_pitch` never panic, hang or allocate, and the last two never free memory.
 - `render` leaves a block short only if the note has finished, and fills the rest with silence. A note with a loop never finishes.
-- A note with no loop starts at its first sample, and moves on by exactly its speed for each sample that `render` counts, whatever the blocks' sizes.
+- A note with no loop starts at its first sample, and moves on by exactly its speed for each sample that `render` counts, whatever the blocks' sizes. That each sample is taken from the right place is only tested.
 - A voice's filter is one that's marked for its speed or a higher one. How well it filters is only measured.
 - A bend leaves the note's place alone, and one that's refused changes nothing.
 - A recording is refused exactly when it has a bad sample or a bad loop.
