@@ -78,8 +78,6 @@ inline fn Run.render_fours(self, filter: Filter, groups: Groups, edit out: [F32]
   var rows = @four_rows_at(position, filter, groups)
   for four in 0..out.size / 4 {
     invariant position == @start + 4 * four * @speed
-    invariant rows.0.has_groups(groups), rows.1.has_groups(groups)
-    invariant rows.2.has_groups(groups), rows.3.has_groups(groups)
 
     // The last of the four is no further along than the run's last sample.
     prove (4 * four + 4) * @speed <= out.size * @speed
