@@ -37,9 +37,18 @@ spec fn Voice.position(self) -> Int { @index * one_sample + @fraction }
 // Starts a note that's so many semitones above the recording, or below it if that's negative.
 pub fn Voice.new(take recording: Recording, semitones: F64, output_rate: SampleRate) -> Voice
     fails PitchOutOfRange {
+  spec wanted = speed.asked_for(semitones, (old recording).sample_rate, output_rate)
+
   claim never allocates
   claim never panics
   claim terminates
+
+  // A pitch is played as it was asked for, or else it's out of range and is refused.
+  claim succeeds == speed.is_in_range(wanted)
+  claim if succeeds {
+    F64(result.speed) == wanted and result.output_rate == output_rate
+  }
+
   claim if succeeds {
     result.position() == 0 and identical(result.recording, old recording)
   }
@@ -51,10 +60,16 @@ pub fn Voice.new(take recording: Recording, semitones: F64, output_rate: SampleR
 // Bends the note to a new pitch, which is counted from the recording's as it is for `new`. The note
 // goes on from where it is. If the pitch is refused, it keeps the old one.
 pub fn Voice.set_pitch(edit self, semitones: F64) fails PitchOutOfRange {
+  spec wanted = speed.asked_for(semitones, old @recording.sample_rate, old @output_rate)
+
   claim never allocates
   claim never frees
   claim never panics
   claim terminates
+
+  // It takes the same pitches as `new`, and gives them the same speeds.
+  claim succeeds == speed.is_in_range(wanted)
+  claim if succeeds { F64(@speed) == wanted }
   claim if fails { identical(self, old self) }
   claim identical(self, Voice { ..old self, speed: @speed, band: @band })
 

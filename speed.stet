@@ -26,9 +26,30 @@ PitchOutOfRange is Shown {
   }
 }
 
+// The speed that a pitch asks for, which doubles with each octave. It may be any float.
+pub spec fn asked_for(semitones: F64, recording_rate: SampleRate, output_rate: SampleRate) -> F64 {
+  ((semitones / 12.0).exp2() * F64(recording_rate) / F64(output_rate) * F64(one_sample)).round()
+}
+
+// Whether a speed is from 1/32 of the recording's own to 32 times it. A NaN isn't.
+pub spec fn is_in_range(speed: F64) -> Bool {
+  F64(one_sample / 32) <= speed <= F64(one_sample * 32)
+}
+
 // The speed that raises a recording by so many semitones, once the rates are allowed for.
 pub fn of_pitch(semitones: F64, recording_rate: SampleRate, output_rate: SampleRate) -> Speed {
+  spec wanted = asked_for(semitones, recording_rate, output_rate)
+
+  claim succeeds == is_in_range(wanted)
+  claim if succeeds { F64(result) == wanted }
+
   ratio = (semitones / 12.0).exp2() * F64(recording_rate) / F64(output_rate)
-  rounded = (ratio * F64(one_sample)).round().to_int() else fail PitchOutOfRange { semitones }
-  Speed.of(rounded) else fail PitchOutOfRange { semitones }
+  nearest(ratio * F64(one_sample)) else fail PitchOutOfRange { semitones }
+}
+
+fn nearest(exact: F64) -> Speed? {
+  claim (result is not none) == is_in_range(exact.round())
+  claim if result is some(speed) { F64(speed) == exact.round() }
+
+  Speed.of(try exact.round().to_int())
 }

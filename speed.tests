@@ -22,3 +22,26 @@ test "a difference in sample rates counts toward the range" {
   expect of_pitch(48.0, 96_000, 48_000) == 32 * one_sample
   expect of_pitch(49.0, 96_000, 48_000) fails PitchOutOfRange { .. }
 }
+
+// The claims take `exp2` on trust, so this checks the pitch by going back from the speed.
+test "a pitch is in tune or refused, at any two rates" (cents: Cents) {
+  rates = [1, 8000, 44_100, 48_000, 192_000, Int.max_value()]
+  for recording_rate in rates {
+    for output_rate in rates {
+      moved = F64(cents) + 1200.0 * (F64(recording_rate) / F64(output_rate)).log2()
+      if moved.abs() > 6000.0 {
+        expect of_pitch(F64(cents) / 100.0, recording_rate, output_rate) fails PitchOutOfRange {
+          ..,
+        }
+      } else {
+        ratio = F64(of_pitch(F64(cents) / 100.0, recording_rate, output_rate)) / F64(one_sample)
+        expect (1200.0 * ratio.log2()).is_near(moved, 0.0001)
+      }
+    }
+  }
+}
+
+test "a refusal names the pitch" {
+  expect of_pitch(61.5, 48_000, 48_000) fails problem
+    and "{problem}" == "a pitch of 61.5 semitones isn't within 5 octaves of the recording's speed"
+}
