@@ -44,17 +44,50 @@ pub type Band = Int where 0 <= it <= max_semitones
 pub const filters: List<Filter> =
   List.filled_by(max_semitones + 1, band => { design(band) else panic("every band has a filter") })
 
-// The band with the highest cutoff that's low enough for this speed.
-pub fn band_for(speed: Speed) -> Band {
-  claim speed <= filters[result].max_speed
+// The speed of each key from the recording's own upward. Only claims use it.
+const key_speeds: List<Speed> = List.filled_by(max_semitones + 1, key => {
+  speed.of_pitch(F64(key), 1, 1) catch _ { panic("every key has a speed") }
+})
 
+// A note's band is that of its own key, or between keys, that of the next one up. That has the
+// highest cutoff that's low enough. Any note below the recording has band 0.
+pub spec fn is_band_for(band: Band, speed: Speed) -> Bool {
+  speed <= key_speeds[band] and (band == 0 or key_speeds[band - 1] < speed)
+}
+
+proof fn filters_match_keys() {
+  claim every band in 0..=max_semitones { filters[band].max_speed == key_speeds[band] }
+}
+
+// No note gets a filter that's marked for a lower speed, which would be gritty, or for much over a
+// semitone more, which would be dull.
+pub proof fn band_fits(band: Band, speed: Speed) {
+  require is_band_for(band, speed)
+  claim speed <= filters[band].max_speed
+  claim 100 * filters[band].max_speed <= 106 * max(speed, one_sample)
+
+  filters_match_keys()
+  prove 100 * key_speeds[band] <= 106 * max(speed, one_sample) by { cases band }
+}
+
+// So a note's filter doesn't depend on the bends that led to its pitch.
+pub proof fn one_band_per_speed(band: Band, other: Band, speed: Speed) {
+  require is_band_for(band, speed), is_band_for(other, speed)
+  claim band == other
+}
+
+pub fn band_for(speed: Speed) -> Band {
+  claim is_band_for(result, speed)
+
+  proof filters_match_keys()
   filters.find_where(filter => speed <= filter.max_speed) else never
 }
 
 // The same answer as `band_for`, which is quicker if it's `last`, as it usually is in a vibrato.
 pub fn band_after_bend(speed: Speed, last: Band) -> Band {
-  claim speed <= filters[result].max_speed
+  claim is_band_for(result, speed)
 
+  proof filters_match_keys()
   is_same = speed <= filters[last].max_speed and (last == 0 or speed > filters[last - 1].max_speed)
   if is_same { last } else { band_for(speed) }
 }

@@ -5,7 +5,7 @@ pub module
 
 must only panic explicitly
 
-import ./filter { Band, band_after_bend, band_for, filters }
+import ./filter { Band, band_after_bend, band_for, filters, is_band_for }
 import ./recording
 import ./run { Length, Run, longest_run }
 import ./speed { Fraction, Speed, fraction_bits, one_sample }
@@ -26,8 +26,8 @@ pub type Voice {
   index: Size,
   fraction: Fraction,
 }
-  // The filter was designed for a speed that's at least as high as the note's.
-  claim @speed <= filters[@band].max_speed
+  // It has the filter for its own key, or between keys, for the next one up.
+  claim is_band_for(@band, @speed)
 
   // A note with a loop never runs out.
   claim @recording.rewind == 0 or @index < @recording.end
