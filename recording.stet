@@ -31,6 +31,30 @@ BadRecording is Shown {
   }
 }
 
+// What a Recording was made from. Only claims use it, to say what a note should sound like.
+internal spec data Source { samples: List<F32>, sustain: Loop? }
+
+// The sound that a note plays, for all time. It's silent before the samples, and after them too,
+// unless it goes round a loop.
+internal spec fn Source.sound_at(self, time: Int) -> F32 {
+  index = if @sustain is some(part) and part.start < part.end <= time {
+    part.start + (time - part.start) % (part.end - part.start)
+  } else {
+    time
+  }
+
+  if 0 <= index < @samples.size { audible(@samples[index]) } else { 0.0 }
+}
+
+spec fn audible(sample: F32) -> F32 {
+  if sample.abs() < 1e-20 { 0.0 } else { sample }
+}
+
+// Whether a tape has the sound, from a margin before its start.
+internal spec fn Source.is_on(self, tape: [F32]) -> Bool {
+  every at in 0..tape.size { identical(tape[at], @sound_at(at - margin)) }
+}
+
 // Copies of a Recording share its samples, so every voice can have one.
 //
 // A voice's position is below `end`, and the sample at position i is `tape[margin + i]`. The tape
@@ -42,7 +66,20 @@ pub type Recording {
   internal readonly tape: Frozen<List<F32>>,
   internal readonly end: Size,
   internal readonly rewind: Size,
+  internal readonly source: ProofOnly<Source>,
 } where tape.size == end + 2 * margin and (rewind == 0 or longest_step <= rewind <= end)
+  claim @source.is_on(@tape.value)
+
+  // With no loop, a note ends where its samples do.
+  claim if @source.sustain is none { @rewind == 0 and @end == @source.samples.size }
+
+  // A rewind is a whole number of laps, and lands at least a margin into the loop.
+  claim if @source.sustain is some(part) {
+    part.start < part.end
+      and @rewind > 0
+      and @rewind % (part.end - part.start) == 0
+      and @end - @rewind >= part.start + margin
+  }
 
 // Copies one channel of samples, whose full scale is usually -1 to 1.
 pub fn Recording.new(samples: [F32], sample_rate: SampleRate, sustain: Loop? = none) -> Recording
@@ -52,7 +89,9 @@ pub fn Recording.new(samples: [F32], sample_rate: SampleRate, sustain: Loop? = n
       or (sustain is some(part) and not (0 <= part.start < part.end <= samples.size)))
   claim if succeeds { (result.rewind == 0) == (sustain is none) }
   claim if succeeds and sustain is none { result.end == samples.size }
+  claim if succeeds { identical(result.source, Source { samples, sustain }) }
 
+  spec source = Source { samples, sustain }
   if samples.find_where(sample => not is_playable(sample)) is some(index) {
     fail BadRecording.bad_sample(index)
   }
@@ -60,7 +99,13 @@ pub fn Recording.new(samples: [F32], sample_rate: SampleRate, sustain: Loop? = n
   part = sustain else {
     var tape = start_tape(samples, samples.size + 2 * margin)
     tape.grow_by(margin, 0.0)
-    return Recording { sample_rate, tape: Frozen.of(tape), end: samples.size, rewind: 0 }
+    return Recording {
+      sample_rate,
+      tape: Frozen.of(tape),
+      end: samples.size,
+      rewind: 0,
+      source: proof_only(source),
+    }
   }
 
   if not (0 <= part.start < part.end <= samples.size) { fail BadRecording.bad_loop(part) }
@@ -71,13 +116,23 @@ pub fn Recording.new(samples: [F32], sample_rate: SampleRate, sustain: Loop? = n
   rewind = longest_step.round_up(length)
   end = part.start + margin + rewind
   var tape = start_tape(samples[..part.end], end + 2 * margin)
-  for at in tape.size..end + 2 * margin { tape.push(tape[at - length]) }
-  Recording { sample_rate, tape: Frozen.of(tape), end, rewind }
+  for at in tape.size..end + 2 * margin {
+    invariant tape.size == at and source.is_on(tape)
+
+    proof sound_repeats(source, part, at - margin - length, length)
+    tape.push(tape[at - length])
+  }
+
+  Recording { sample_rate, tape: Frozen.of(tape), end, rewind, source: proof_only(source) }
 }
 
 // The tape is given all its room at once. Growing it would leave freed blocks and spare room
 // behind.
 simd fn start_tape(samples: [F32], full_size: Int) -> List<F32> {
+  claim result.size == margin + samples.size
+  claim every at in 0..margin { identical(result[at], 0.0) }
+  claim every at in margin..result.size { identical(result[at], audible(samples[at - margin])) }
+
   var tape = List<F32>()
   tape.reserve_exact(full_size)
   tape.grow_by(margin, 0.0)
@@ -90,3 +145,14 @@ simd fn start_tape(samples: [F32], full_size: Int) -> List<F32> {
 
 // This is false for a NaN too.
 fn is_playable(sample: F32) -> Bool { sample.abs() <= loudest }
+
+// Inside a loop, the sound is the same any whole number of laps later.
+proof fn sound_repeats(source: Source, part: Loop, time: Int, later: Int) {
+  require source.sustain == part, part.start < part.end, part.start <= time
+  require later >= 0, later % (part.end - part.start) == 0
+  claim identical(source.sound_at(time + later), source.sound_at(time))
+
+  length = part.end - part.start
+  into = time - part.start
+  division_is_unique(into + later, length, into / length + later / length, into % length)
+}
