@@ -1,7 +1,7 @@
 // A recorded note, laid out so that a filter can read around any position without a special case.
 
 import ./filter { max_taps }
-import ./speed { SampleRate, max_octaves }
+import ./speed { SampleRate, max_octaves, one_sample }
 
 // The furthest that any filter reads to either side of a position.
 pub const margin = max_taps / 2
@@ -81,6 +81,14 @@ pub type Recording {
       and @end - @rewind >= part.start + margin
   }
 
+// Where a voice is on the tape, once it has moved so far through the sound. Both are in fixed
+// point.
+internal spec fn Recording.rewound(self, position: Int) -> Int {
+  past_end = position - @end * one_sample
+  if @rewind == 0 or past_end < 0 { return position }
+  (@end - @rewind) * one_sample + past_end % (@rewind * one_sample)
+}
+
 // Copies one channel of samples, whose full scale is usually -1 to 1.
 pub fn Recording.new(samples: [F32], sample_rate: SampleRate, sustain: Loop? = none) -> Recording
     fails BadRecording {
@@ -155,4 +163,22 @@ proof fn sound_repeats(source: Source, part: Loop, time: Int, later: Int) {
   length = part.end - part.start
   into = time - part.start
   division_is_unique(into + later, length, into / length + later / length, into % length)
+}
+
+// A voice gets to the same place whether it's rewound on the way or only at the end.
+internal proof fn rewinds_add_up(recording: Recording, position: Int, step: Int) {
+  require step >= 0
+  claim recording.rewound(recording.rewound(position) + step) == recording.rewound(position + step)
+
+  lap = recording.rewind * one_sample
+  past_end = position - recording.end * one_sample
+  if lap > 0 and past_end >= 0 {
+    rest = past_end % lap + step
+    if rest < lap {
+      division_is_unique(past_end + step, lap, past_end / lap, rest)
+    } else {
+      laps = past_end / lap + 1 + (rest - lap) / lap
+      division_is_unique(past_end + step, lap, laps, (rest - lap) % lap)
+    }
+  }
 }

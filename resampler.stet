@@ -87,6 +87,8 @@ pub fn Voice.is_finished(self) -> Bool {
 // Overwrites `out` with the note's next samples, and returns how many there were. That's less than
 // `out.size` only if the note has finished, and then the rest of `out` is silence.
 pub simd fn Voice.render(edit self, edit out: [F32]) -> Size {
+  spec start = (old self).position()
+
   claim never allocates
   claim never frees
   claim never panics
@@ -96,21 +98,30 @@ pub simd fn Voice.render(edit self, edit out: [F32]) -> Size {
   claim result == out.size or (result < out.size and @is_finished())
   claim every i in result..out.size { out[i] == 0.0 }
 
-  // The note moves on by exactly its speed for each sample, so with no loop, nothing is skipped.
-  claim if @recording.rewind == 0 { @position() == (old self).position() + result * @speed }
+  // The note moves on by exactly its speed for each sample, less any whole laps of its loop.
+  claim @position() == @recording.rewound(start + result * @speed)
+  claim if @recording.rewind == 0 { @position() == start + result * @speed }
   claim identical(self, Voice { ..old self, index: @index, fraction: @fraction })
+
+  // With no loop, even the last sample that's counted is from before the recording's end.
+  claim if @recording.rewind == 0 and result > 0 {
+    start + (result - 1) * @speed < @recording.source.samples.size * one_sample
+  }
 
   var count: Size = 0
   while count < out.size and @index < @recording.end {
+    invariant @position() == @recording.rewound(start + count * @speed)
+    invariant if @recording.rewind == 0 and count > 0 {
+      @position() - @speed < @recording.end * one_sample
+    }
+
     length = @samples_before_end(min(out.size - count, longest_run))
     run = Run { tape: @recording.tape.value[@index..], start: @fraction, speed: @speed }
     run.render(filters[@band], edit out[count..count + length])
-    count += length
 
-    moved = @fraction + length * @speed
-    index = @index + (moved >> fraction_bits)
-    @index = if index < @recording.end { index } else { index - @recording.rewind }
-    @fraction = moved & (one_sample - 1)
+    proof recording.rewinds_add_up(@recording, start + count * @speed, length * @speed)
+    @advance(length)
+    count += length
   }
 
   out[count..].fill(0.0)
@@ -120,8 +131,24 @@ pub simd fn Voice.render(edit self, edit out: [F32]) -> Size {
 // How many of the next samples come before the note has to stop or rewind.
 inline fn Voice.samples_before_end(self, wanted: Length) -> Length {
   require wanted > 0, @index < @recording.end
+  claim 0 < result <= wanted and @has_room_for(result)
 
+  if @has_room_for(wanted) { return wanted }
   left = @recording.end - @index
-  if (@fraction + (wanted - 1) * @speed) >> fraction_bits < left { return wanted }
   (left * one_sample - @fraction).ceil_div(@speed)
+}
+
+// Whether the last of so many samples comes before the end.
+inline fn Voice.has_room_for(self, length: Length) -> Bool {
+  (@fraction + (length - 1) * @speed) >> fraction_bits < @recording.end - @index
+}
+
+inline fn Voice.advance(edit self, length: Length) {
+  require @has_room_for(length)
+  claim @position() == @recording.rewound((old self).position() + length * @speed)
+
+  moved = @fraction + length * @speed
+  index = @index + (moved >> fraction_bits)
+  @index = if index < @recording.end { index } else { index - @recording.rewind }
+  @fraction = moved & (one_sample - 1)
 }
