@@ -1,5 +1,7 @@
 // The dot product that makes each sample of output. Call all of this from a `simd fn`.
 
+import ./model { Side, blended_total, sum_from, sums_of }
+
 pub const lanes = 16
 
 // Up to this many groups of taps, the processor works on several samples at once, so a multiply-add
@@ -18,8 +20,27 @@ pub inline fn Rows.has_groups(self, groups: Size) -> Bool {
   @earlier.size == 2 * groups * lanes and @later.size == 2 * groups * lanes
 }
 
+// The two whole rows, with their weights in the order of the input.
+pub spec fn Rows.before(self) -> [F32] {
+  @earlier[@earlier.size / 2..].reversed() + @later[..@later.size / 2]
+}
+
+pub spec fn Rows.after(self) -> [F32] {
+  @earlier[..@earlier.size / 2].reversed() + @later[@later.size / 2..]
+}
+
 // The partial sums of one sample, for the phase before its point and the phase after it.
 pub type Sums { before: Lanes = [F32(0); lanes], after: Lanes = [F32(0); lanes] }
+
+// Whether the sums have all the products that are at least `tap` away from the point.
+spec fn Sums.are_from(self, input: [F32], rows: Rows, tap: Int, side: Side) -> Bool {
+  require rows.earlier.size == input.size, rows.later.size == input.size, tap >= 0
+
+  every k in 0..lanes {
+    identical(@before[k], sum_from(input, rows.before(), tap + k, side))
+      and identical(@after[k], sum_from(input, rows.after(), tap + k, side))
+  }
+}
 
 // The dot products of `input` with the two rows, whose lanes are still to be added by `totals`. The
 // point is in the middle of `input`.
@@ -28,17 +49,24 @@ pub type Sums { before: Lanes = [F32(0); lanes], after: Lanes = [F32(0); lanes] 
 // whatever block it falls in. The outer taps come first, since their products are the smallest.
 pub inline fn partial_sums(input: [F32], rows: Rows, groups: Size) -> Sums {
   require input.size == 2 * groups * lanes, rows.has_groups(groups)
+  claim identical(result.before[..], sums_of(input, rows.before()))
+  claim identical(result.after[..], sums_of(input, rows.after()))
 
   half = groups * lanes
   var sums = Sums {}
   if groups <= most_overlapped {
     for group in reverse 0..groups {
+      invariant sums.are_from(input, rows, group * lanes, :both)
+
       sums.add_later(input, rows, half, group * lanes)
       sums.add_earlier(input, rows, half, group * lanes)
     }
   } else {
     var later = Sums {}
     for group in reverse 0..groups {
+      invariant sums.are_from(input, rows, group * lanes, :earlier)
+      invariant later.are_from(input, rows, group * lanes, :later)
+
       sums.add_earlier(input, rows, half, group * lanes)
       later.add_later(input, rows, half, group * lanes)
     }
@@ -94,6 +122,13 @@ inline fn backward(numbers: [F32], end: Size) -> Lanes {
 // Finishes four samples at once, each in the same way. Lane k of `blends` says how far sample k % 4
 // is from one phase to the next.
 pub inline fn totals(a: Sums, b: Sums, c: Sums, d: Sums, blends: Lanes) -> [F32; 4] {
+  claim if every k in 0..lanes { identical(blends[k], blends[k % 4]) } {
+    identical(result[0], blended_total(a.before, a.after, blends[0]))
+      and identical(result[1], blended_total(b.before, b.after, blends[1]))
+      and identical(result[2], blended_total(c.before, c.after, blends[2]))
+      and identical(result[3], blended_total(d.before, d.after, blends[3]))
+  }
+
   before = add_neighbors(add_neighbors(a.before, b.before), add_neighbors(c.before, d.before))
   after = add_neighbors(add_neighbors(a.after, b.after), add_neighbors(c.after, d.after))
   var quarters = [F32(0); lanes]
