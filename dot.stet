@@ -32,6 +32,9 @@ pub spec fn Rows.after(self) -> [F32] {
 // The partial sums of one sample, for the phase before its point and the phase after it.
 pub type Sums { before: Lanes = [F32(0); lanes], after: Lanes = [F32(0); lanes] }
 
+// The sample that they make.
+pub spec fn Sums.total(self, blend: F32) -> F32 { blended_total(@before, @after, blend) }
+
 // Whether the sums have all the products that are at least `tap` away from the point.
 spec fn Sums.are_from(self, input: [F32], rows: Rows, tap: Int, side: Side) -> Bool {
   require rows.earlier.size == input.size, rows.later.size == input.size, tap >= 0
@@ -123,10 +126,10 @@ inline fn backward(numbers: [F32], end: Size) -> Lanes {
 // is from one phase to the next.
 pub inline fn totals(a: Sums, b: Sums, c: Sums, d: Sums, blends: Lanes) -> [F32; 4] {
   claim if every k in 0..lanes { identical(blends[k], blends[k % 4]) } {
-    identical(result[0], blended_total(a.before, a.after, blends[0]))
-      and identical(result[1], blended_total(b.before, b.after, blends[1]))
-      and identical(result[2], blended_total(c.before, c.after, blends[2]))
-      and identical(result[3], blended_total(d.before, d.after, blends[3]))
+    identical(result[0], a.total(blends[0]))
+      and identical(result[1], b.total(blends[1]))
+      and identical(result[2], c.total(blends[2]))
+      and identical(result[3], d.total(blends[3]))
   }
 
   before = add_neighbors(add_neighbors(a.before, b.before), add_neighbors(c.before, d.before))

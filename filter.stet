@@ -38,6 +38,19 @@ pub type Filter {
   pub readonly weights: List<F32>,
 } where weights.size == (phases + 1) * groups * lanes
 
+pub spec fn Filter.taps(self) -> Int { @groups * tap_group }
+
+// A whole row, with its weights in the order of the input.
+pub spec fn Filter.row(self, phase: Int) -> [F32] {
+  require 0 <= phase <= @phases
+  claim result.size == @taps()
+
+  half = @groups * lanes
+  mirror = @phases - phase
+  @weights[mirror * half..mirror * half + half].reversed()
+    + @weights[phase * half..phase * half + half]
+}
+
 pub type Band = Int where 0 <= it <= max_semitones
 
 // These are worked out when the program is built, so starting a note costs next to nothing.

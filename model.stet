@@ -2,11 +2,40 @@
 // and they prove that the vector code gives the same. Keep it apart from that code, so that one
 // slip can't change both.
 
+import ./filter { Filter, Phases }
+import ./speed { one_sample }
+
 // A dot product is added up as this many separate sums.
 const sum_count = 16
 
 // With more taps than this, each of those is split into the taps before the middle and after it.
 const most_unsplit = 512
+
+// The sample for a position that's between the middle two of `input`. It blends the rows for the
+// phases on either side of the position.
+pub spec fn filtered(input: [F32], filter: Filter, position: Int) -> F32 {
+  opaque
+
+  require input.size == filter.taps(), position >= 0
+
+  phase = phase_at(position, filter.phases)
+  blended_dot(input, filter.row(phase), filter.row(phase + 1), blend_at(position, filter.phases))
+}
+
+// The last phase that's at or before a position.
+pub spec fn phase_at(position: Int, phases: Phases) -> Int {
+  require position >= 0
+  claim 0 <= result < phases
+
+  position % one_sample * phases / one_sample
+}
+
+// How far the position is from that phase to the next.
+pub spec fn blend_at(position: Int, phases: Phases) -> F32 {
+  require position >= 0
+
+  F32(position * phases % one_sample) / F32(one_sample)
+}
 
 // The dot products of `input` with two rows of weights, mixed by `blend`, which goes from 0 for
 // `before` to 1 for `after`. All that follows only fixes the order of the additions.
@@ -49,6 +78,8 @@ pub spec fn sum_from(input: [F32], row: [F32], tap: Int, side: Side) -> F32 {
 }
 
 pub spec fn blended_total(before: [F32], after: [F32], blend: F32) -> F32 {
+  opaque
+
   require before.size == sum_count, after.size == sum_count
 
   (blended_four(before, after, blend, 0) + blended_four(before, after, blend, 8))
