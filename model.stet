@@ -3,6 +3,7 @@
 // slip can't change both.
 
 import ./filter { Filter, Phases }
+import ./recording { Source }
 import ./speed { one_sample }
 
 // A dot product is added up as this many separate sums.
@@ -10,6 +11,20 @@ const sum_count = 16
 
 // With more taps than this, each of those is split into the taps before the middle and after it.
 const most_unsplit = 512
+
+// The sample for a position in a sound, which is in fixed point. Half of the filter's taps are at
+// or before it, and half are after it.
+internal spec fn sample_of(source: Source, filter: Filter, position: Int) -> F32 {
+  opaque
+
+  require position >= 0
+
+  filtered(input_around(source, position / one_sample, filter.taps()), filter, position)
+}
+
+internal spec fn input_around(source: Source, time: Int, taps: Int) -> [F32] {
+  range_list(0, taps).map(tap => source.sound_at(time + 1 - taps / 2 + tap))
+}
 
 // The sample for a position that's between the middle two of `input`. It blends the rows for the
 // phases on either side of the position.

@@ -84,6 +84,8 @@ pub type Recording {
 // Where a voice is on the tape, once it has moved so far through the sound. Both are in fixed
 // point.
 internal spec fn Recording.rewound(self, position: Int) -> Int {
+  claim if position >= 0 { result >= 0 }
+
   past_end = position - @end * one_sample
   if @rewind == 0 or past_end < 0 { return position }
   (@end - @rewind) * one_sample + past_end % (@rewind * one_sample)
@@ -155,7 +157,7 @@ simd fn start_tape(samples: [F32], full_size: Int) -> List<F32> {
 fn is_playable(sample: F32) -> Bool { sample.abs() <= loudest }
 
 // Inside a loop, the sound is the same any whole number of laps later.
-proof fn sound_repeats(source: Source, part: Loop, time: Int, later: Int) {
+internal proof fn sound_repeats(source: Source, part: Loop, time: Int, later: Int) {
   require source.sustain == part, part.start < part.end, part.start <= time
   require later >= 0, later % (part.end - part.start) == 0
   claim identical(source.sound_at(time + later), source.sound_at(time))

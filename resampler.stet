@@ -5,7 +5,10 @@ pub module
 
 must only panic explicitly
 
-import ./filter { Band, band_after_bend, band_for, filters, is_band_for }
+part proofs/resampler
+
+import ./filter { Band, Filter, band_after_bend, band_for, filters, is_band_for }
+import ./model { input_around, sample_of }
 import ./recording
 import ./run { Length, Run, longest_run }
 import ./speed { Fraction, Speed, fraction_bits, one_sample }
@@ -33,6 +36,19 @@ pub type Voice {
   claim @recording.rewind == 0 or @index < @recording.end
 
 spec fn Voice.position(self) -> Int { @index * one_sample + @fraction }
+
+// The sample that's so many after the note's next one, unless it's bent first. This is worked out
+// from the recording's own samples and loop, with no tape, rewinds, runs or blocks.
+internal spec fn Voice.sample(self, ahead: Int) -> F32 {
+  opaque
+
+  require ahead >= 0
+
+  source = @recording.source
+  position = @position() + ahead * @speed
+  if source.sustain is none and position >= source.samples.size * one_sample { return 0.0 }
+  sample_of(source, filters[@band], position)
+}
 
 // Starts a note that's so many semitones above the recording, or below it if that's negative.
 pub fn Voice.new(take recording: Recording, semitones: F64, output_rate: SampleRate) -> Voice
@@ -94,6 +110,10 @@ pub simd fn Voice.render(edit self, edit out: [F32]) -> Size {
   claim never panics
   claim terminates
 
+  // The block has the note's next samples, and what's still to come is the rest of the same note.
+  claim every i in 0..out.size { identical(out[i], (old self).sample(i)) }
+  claim every i: Size { identical(@sample(i), (old self).sample(out.size + i)) }
+
   // Only a finished note leaves a block short, and what it leaves is silent.
   claim result == out.size or (result < out.size and @is_finished())
   claim every i in result..out.size { out[i] == 0.0 }
@@ -110,14 +130,17 @@ pub simd fn Voice.render(edit self, edit out: [F32]) -> Size {
 
   var count: Size = 0
   while count < out.size and @index < @recording.end {
+    invariant every i in 0..count { identical(out[i], (old self).sample(i)) }
     invariant @position() == @recording.rewound(start + count * @speed)
     invariant if @recording.rewind == 0 and count > 0 {
       @position() - @speed < @recording.end * one_sample
     }
 
     length = @samples_before_end(min(out.size - count, longest_run))
-    run = Run { tape: @recording.tape.value[@index..], start: @fraction, speed: @speed }
-    run.render(filters[@band], edit out[count..count + length])
+    @render_run(edit out[count..count + length])
+    prove every i in count..count + length { identical(out[i], (old self).sample(i)) } by {
+      note_goes_on(old self, self, count, i - count)
+    }
 
     proof recording.rewinds_add_up(@recording, start + count * @speed, length * @speed)
     @advance(length)
@@ -125,6 +148,18 @@ pub simd fn Voice.render(edit self, edit out: [F32]) -> Size {
   }
 
   out[count..].fill(0.0)
+  prove every i in count..out.size { identical(out[i], (old self).sample(i)) } by {
+    note_stays_silent(old self, count, i)
+  }
+
+  prove every i: Size { identical(@sample(i), (old self).sample(out.size + i)) } by {
+    note_goes_on(old self, self, count, i)
+    if count < out.size {
+      note_stays_silent(old self, count, count + i)
+      note_stays_silent(old self, count, out.size + i)
+    }
+  }
+
   count
 }
 
@@ -141,6 +176,18 @@ inline fn Voice.samples_before_end(self, wanted: Length) -> Length {
 // Whether the last of so many samples comes before the end.
 inline fn Voice.has_room_for(self, length: Length) -> Bool {
   (@fraction + (length - 1) * @speed) >> fraction_bits < @recording.end - @index
+}
+
+inline fn Voice.render_run(self, edit out: [F32]) {
+  require out.size <= longest_run, @index < @recording.end, @has_room_for(out.size)
+  claim every i in 0..out.size { identical(out[i], @sample(i)) }
+
+  run = Run { tape: @recording.tape.value[@index..], start: @fraction, speed: @speed }
+  run.render(filters[@band], edit out)
+  prove every i in 0..out.size { identical(out[i], @sample(i)) } by {
+    mul_monotonic(i, out.size - 1, @speed)
+    tape_gives_sample(@recording, @index, run, filters[@band], @fraction + i * @speed)
+  }
 }
 
 inline fn Voice.advance(edit self, length: Length) {

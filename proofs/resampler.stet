@@ -1,0 +1,77 @@
+// The lemmas that take `render` from the tape to the sound that's on it.
+
+part of resampler
+
+// Up to the recording's end, a run finds on the tape what the model finds in the sound.
+proof fn tape_gives_sample(played: Recording, index: Size, run: Run, filter: Filter, offset: Int) {
+  spec position = index * one_sample + offset
+
+  require offset >= 0, position < played.end * one_sample
+  require identical(run.tape, played.tape.value[index..])
+
+  claim identical(run.sample_at(filter, offset), sample_of(played.source, filter, position))
+
+  middle = recording.margin + offset / one_sample + 1
+  half = filter.taps() / 2
+  input = input_around(played.source, position / one_sample, filter.taps())
+  prove identical(run.tape[middle - half..middle + half], input)
+  only_fraction_matters(input, filter, offset, index)
+}
+
+proof fn only_fraction_matters(input: [F32], filter: Filter, position: Int, whole: Int) {
+  require input.size == filter.taps(), position >= 0, whole >= 0
+  claim identical(
+    model.filtered(input, filter, position + whole * one_sample),
+    model.filtered(input, filter, position),
+  )
+}
+
+// A rewind can't be heard, then or later, even by the widest filter.
+proof fn rewind_is_seamless(played: Recording, filter: Filter, position: Int, ahead: Int) {
+  spec near = played.rewound(position) + ahead
+  spec far = position + ahead
+
+  require position >= 0, ahead >= 0
+
+  claim identical(sample_of(played.source, filter, near), sample_of(played.source, filter, far))
+
+  past_end = position - played.end * one_sample
+  if played.source.sustain is some(part) and past_end >= 0 {
+    rewinds = past_end / (played.rewind * one_sample) + 1
+    skipped = rewinds * played.rewind
+    length = part.end - part.start
+    prove far == near + skipped * one_sample
+    division_is_unique(skipped, length, rewinds * (played.rewind / length), 0)
+
+    input = input_around(played.source, near / one_sample, filter.taps())
+    far_input = input_around(played.source, far / one_sample, filter.taps())
+    first = near / one_sample + 1 - filter.taps() / 2
+    prove every tap in 0..filter.taps() { identical(input[tap], far_input[tap]) } by {
+      recording.sound_repeats(played.source, part, first + tap, skipped)
+    }
+
+    prove identical(input, far_input)
+    only_fraction_matters(input, filter, near, skipped)
+  }
+}
+
+// A voice that has moved on by `count` samples has the rest of the same note ahead of it.
+proof fn note_goes_on(earlier: Voice, later: Voice, count: Int, ahead: Int) {
+  spec position = earlier.position() + count * earlier.speed
+
+  require count >= 0, ahead >= 0, later.position() == earlier.recording.rewound(position)
+  require identical(later.recording, earlier.recording)
+  require later.speed == earlier.speed, later.band == earlier.band
+
+  claim identical(later.sample(ahead), earlier.sample(count + ahead))
+
+  rewind_is_seamless(earlier.recording, filters[earlier.band], position, ahead * earlier.speed)
+}
+
+proof fn note_stays_silent(voice: Voice, length: Int, ahead: Int) {
+  require voice.recording.rewind == 0, 0 <= length <= ahead
+  require voice.position() + length * voice.speed >= voice.recording.end * one_sample
+  claim identical(voice.sample(ahead), 0.0)
+
+  mul_monotonic(length, ahead, voice.speed)
+}
