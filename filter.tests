@@ -35,6 +35,31 @@ test "every row stops a tone that's past the limit" {
   }
 }
 
+// test/quality.stet only reaches the phases that its pitches happen to land on. A blend of two rows
+// leaks no more than the worse of them, so this covers the other phases and pitches too.
+test "every row is as clean as README.md states, where it leaks most" {
+  filter = filters[each(0..=max_semitones)]
+  (times_limit, decibels) = each((1.0, -93.0), (1.25, -105.0))
+
+  // A leak rises and falls about once in 1 / taps, so these steps cross two of its ripples.
+  spacing = 1.0 / F64(12 * filter.groups * tap_group)
+  for step in 0..=24 {
+    frequency = times_limit * filter.limit() + spacing * F64(step)
+    if frequency > 0.5 { break }
+    for phase in 0..=filter.phases {
+      expect 20.0 * filter.gain(phase, frequency).log10() < decibels
+    }
+  }
+}
+
+test "no row can raise any input by over 2.5 times, so the loudest can't overflow" {
+  filter = filters[each(0..=max_semitones)]
+  for phase in 0..=filter.phases {
+    weights = filter.half_row(filter.phases - phase) + filter.half_row(phase)
+    expect weights.sum(weight => F64(weight.abs())) < 2.5
+  }
+}
+
 test "a speed gets the first band that's fast enough for it" (speed: Speed) {
   band = band_for(speed)
   expect speed <= filters[band].max_speed

@@ -13,7 +13,7 @@ pub fn PlainVoice.play(edit self, semitones: F64, size: Size) -> List<F64> {
   var out = List<F64>()
   for _ in 0..size {
     is_over = @loop_start == @loop_end and F64(@position) / unit >= F64(@samples.size)
-    out.push(if is_over { 0.0 } else { @filtered(max(semitones.ceil(), 0.0)) })
+    out.push(if is_over { 0.0 } else { @filtered(key_for(semitones)) })
     @position += (2.0.pow(semitones / 12.0) * unit).round().to_int_clamped()
   }
 
@@ -22,6 +22,23 @@ pub fn PlainVoice.play(edit self, semitones: F64, size: Size) -> List<F64> {
 
 // The recording at the voice's position, through the filter for a key.
 fn PlainVoice.filtered(self, key: F64) -> F64 {
+  @weights(key).sum(((index, share)) => @sample(index) * share)
+}
+
+// The recording at full scale that would make the next sample as high as it can be.
+pub fn PlainVoice.loudest_input(self, semitones: F64) -> List<F32> {
+  var samples = List<F32>()
+  for (index, share) in @weights(key_for(semitones)) {
+    samples.grow_to(index + 1, F32(1).copysign(F32(share)))
+  }
+
+  samples
+}
+
+fn key_for(semitones: F64) -> F64 { max(semitones.ceil(), 0.0) }
+
+// The index and weight of each recorded sample that's near the voice's position.
+fn PlainVoice.weights(self, key: F64) -> List<(Int, F64)> {
   speed = 2.0.pow(key / 12.0)
   taps = 32 * (2.0 * speed).ceil().to_int_clamped()
   phases = (128.0 / speed).ceil()
@@ -30,14 +47,14 @@ fn PlainVoice.filtered(self, key: F64) -> F64 {
   index = @position >> 32
   phase = F64(@position % (1 << 32)) / unit * phases
   blend = phase - phase.floor()
-  var sum = 0.0
+  var weights = List<(Int, F64)>()
   for offset in 1 - taps / 2..=taps / 2 {
     before = weight(F64(offset) - phase.floor() / phases, cutoff, taps)
     after = weight(F64(offset) - (phase.floor() + 1.0) / phases, cutoff, taps)
-    sum += @sample(index + offset) * ((1.0 - blend) * before + blend * after)
+    weights.push((index + offset, (1.0 - blend) * before + blend * after))
   }
 
-  sum
+  weights
 }
 
 fn PlainVoice.sample(self, index: Int) -> F64 {

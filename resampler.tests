@@ -200,6 +200,21 @@ test "a long block agrees with the plain version" {
   expect_near(voice.next_block(301), plain.play(F64(cents) / 100.0, 301))
 }
 
+// Noise mostly cancels itself out. Here every product of a sample has the same sign, so the sums
+// and their rounding are as large as they get.
+test "the input that rounds worst agrees with the plain version" {
+  cents = 100 * each(0..=60) - 37
+  semitones = F64(cents) / 100.0
+  var plain = PlainVoice { samples: [], loop_start: 0, loop_end: 0 }
+  _ = plain.play(semitones, settling)  // This just moves it on, to make room for the input.
+  plain.samples = plain.loudest_input(semitones)
+
+  var voice = start(plain.samples, cents)
+  last = voice.next_block(settling + 1)[settling..]
+  expect last[0] > 1.3
+  expect_near(last, plain.play(semitones, 1))
+}
+
 test "voices that share a recording on several cores don't disturb each other" {
   recording = Recording.new(noise(300, 4), rate, Loop { start: 100, end: 300 })
   voices = List.filled_by(16, i => Voice.new(recording, 1.7 * F64(i) - 9.0, rate))
