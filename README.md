@@ -43,7 +43,7 @@ It synthesizes one plucked note, and plays a minute of Bach's Prelude in C on si
     tmp/demo tmp/prelude.wav
 
 ## How clean it is
-test/quality.stet measures these with test tones, at 241 pitches over the whole range, and fails if a stated figure isn't met. The limit is half the output's sample rate.
+checks/quality.stet measures these with test tones, at 241 pitches over the whole range, and fails if a stated figure isn't met. The limit is half the output's sample rate.
 
 | For | Stated | Worst measured |
 |-|-|-|

@@ -35,8 +35,8 @@ test "every row stops a tone that's past the limit" {
   }
 }
 
-// test/quality.stet only reaches the phases that its pitches happen to land on. A blend of two rows
-// leaks no more than the worse of them, so this covers the other phases and pitches too.
+// checks/quality.stet only reaches the phases that its pitches happen to land on. A blend of two
+// rows leaks no more than the worse of them, so this covers the other phases and pitches too.
 test "every row is as clean as README.md states, where it leaks most" {
   filter = filters[each(0..=max_semitones)]
   (times_limit, decibels) = each((1.0, -93.0), (1.25, -105.0))
