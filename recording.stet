@@ -176,9 +176,7 @@ internal proof fn rewinds_add_up(recording: Recording, position: Int, step: Int)
   past_end = position - recording.end * one_sample
   if lap > 0 and past_end >= 0 {
     rest = past_end % lap + step
-    if rest < lap {
-      division_is_unique(past_end + step, lap, past_end / lap, rest)
-    } else {
+    if rest >= lap {
       laps = past_end / lap + 1 + (rest - lap) / lap
       division_is_unique(past_end + step, lap, laps, (rest - lap) % lap)
     }

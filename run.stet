@@ -89,7 +89,6 @@ inline fn Run.render_with(self, filter: Filter, groups: Groups, edit out: [F32])
     position = @position(i)
     sums = @sums_at(position, rows_at(position, filter, groups), groups)
     blend = F32(u32.wrap(position * filter.phases)) / F32(one_sample)
-    prove identical(blend, blend_at(position, filter.phases))
     out[i] = totals(sums, sums, sums, sums, [blend; lanes])[0]
   }
 }
@@ -114,11 +113,12 @@ inline fn Run.render_fours(self, filter: Filter, groups: Groups, edit out: [F32]
     invariant are_rows_at(rows.2, position + 2 * @speed, filter)
     invariant are_rows_at(rows.3, position + 3 * @speed, filter)
     invariant blends.are_at(position, @speed, filter.phases)
+
+    // The fours that are done hold the model's samples.
     invariant @is_in(out, 4 * four, filter)
 
     // The last of the four is no further along than the run's last sample.
     prove (4 * four + 4) * @speed <= out.size * @speed
-    prove @reaches(position + 3 * @speed)
 
     @prefetch(position, groups)
     samples = totals(
@@ -131,8 +131,6 @@ inline fn Run.render_fours(self, filter: Filter, groups: Groups, edit out: [F32]
 
     prove every k in 0..4 {
       identical(samples[k], @sample_at(filter, @start + (4 * four + k) * @speed))
-    } by {
-      cases k
     }
 
     for k in 0..4 { out[4 * four + k] = samples[k] }

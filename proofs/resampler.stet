@@ -15,15 +15,6 @@ proof fn tape_gives_sample(played: Recording, index: Size, run: Run, filter: Fil
   half = filter.taps() / 2
   input = input_around(played.source, position / one_sample, filter.taps())
   prove identical(run.tape[middle - half..middle + half], input)
-  only_fraction_matters(input, filter, offset, index)
-}
-
-proof fn only_fraction_matters(input: [F32], filter: Filter, position: Int, whole: Int) {
-  require input.size == filter.taps(), position >= 0, whole >= 0
-  claim identical(
-    model.filtered(input, filter, position + whole * one_sample),
-    model.filtered(input, filter, position),
-  )
 }
 
 // A rewind can't be heard, then or later, even by the widest filter.
@@ -39,9 +30,9 @@ proof fn rewind_is_seamless(played: Recording, filter: Filter, position: Int, ah
   if played.source.sustain is some(part) and past_end >= 0 {
     rewinds = past_end / (played.rewind * one_sample) + 1
     skipped = rewinds * played.rewind
-    length = part.end - part.start
+
+    // The two are whole laps apart, so they have the same fraction and the same input around them.
     prove far == near + skipped * one_sample
-    division_is_unique(skipped, length, rewinds * (played.rewind / length), 0)
 
     input = input_around(played.source, near / one_sample, filter.taps())
     far_input = input_around(played.source, far / one_sample, filter.taps())
@@ -49,9 +40,6 @@ proof fn rewind_is_seamless(played: Recording, filter: Filter, position: Int, ah
     prove every tap in 0..filter.taps() { identical(input[tap], far_input[tap]) } by {
       recording.sound_repeats(played.source, part, first + tap, skipped)
     }
-
-    prove identical(input, far_input)
-    only_fraction_matters(input, filter, near, skipped)
   }
 }
 
