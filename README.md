@@ -69,16 +69,23 @@ There, the demo plays its 62 seconds in 0.7 s. bench/piece.stet plays three minu
 Render blocks of 16 samples or more if you can. A sample that's rendered by itself costs two to four times as much, as bench/odd.stet shows.
 
 ## What's proved
-- `Voice.new`, `render` and `set_pitch` never panic, hang or allocate, and the last two never free memory.
-- `render` leaves a block short only if the note has finished, and fills the rest with silence. A note with a loop never finishes.
-- A note with no loop starts at its first sample, and moves on by exactly its speed for each sample that `render` counts, whatever the blocks' sizes. That each sample is taken from the right place is only tested.
-- A voice's filter is one that's marked for its speed or a higher one. How well it filters is only measured.
-- A bend leaves the note's place alone, and one that's refused changes nothing.
-- A recording is refused exactly when it has a bad sample or a bad loop.
+These hold for every recording, pitch and block size.
+
+- **Samples.** Each sample that `render` writes is, bit for bit, what model.stet works out a number at a time. That's the sound around the note's position, times the filter's rows for the two nearest phases, blended by how far the position is between them. The sound is the samples that you gave, with silence before them, and then their loop forever or else silence. Any below 1e-20 in size count as 0. The model adds in the vector code's order, and takes its weights from the same tables, so this proves nothing about rounding or the weights.
+- **Blocks.** A note is the same, bit for bit, in blocks of any sizes as all at once (proved.stet).
+- **Place.** A note starts at its first sample, and moves on by exactly its speed for each sample that `render` counts. A looped one also goes back by whole laps, which changes no sample. A bend leaves the note's place alone.
+- **The end.** A note with no loop is finished exactly when it reaches its recording's end, and `render` counts no sample from there on. It leaves a block short only then, and fills the rest with silence. A note with a loop never finishes.
+- **Pitch.** `Voice.new` and `set_pitch` set the speed to `exp2(semitones / 12)` times the recording's rate over the output's, worked out in floats and rounded to 2^-32 of a sample. They refuse a pitch exactly when that isn't a number from 1/32 to 32, and a bend that's refused changes nothing. The proof knows nothing of what `exp2` returns.
+- **Filter.** A voice has the filter that's marked for its speed's key, or between keys for the next one up. At or below the recording's speed, it has the filter for that speed. How well each one filters is only measured.
+- **Recordings.** One is refused exactly when it has a bad sample or a bad loop.
+- **Audio callbacks.** `Voice.new`, `render` and `set_pitch` never panic, hang or allocate, and the last two never free memory.
+
+None of these relies on a check of the answer at run time.
 
 ## What's only tested
-- A note is the same, bit for bit, in blocks of any size.
-- Output is within 0.000001 of full scale of a plain version's (plain.tests), which works out each weight for itself and adds in order, in double precision.
-- A pitch's speed is right to 0.0001 cents, and one that's out of range is refused.
-- A loop sounds exactly as it would if it were written out, and a note with none stops at its recording's end.
-- The figures under "How clean it is".
+- Output is within 0.000001 of full scale of a plain version's (plain.tests), which works out each weight for itself and adds in order, in double precision. That's tried with every filter, on noise and on input that makes the sums as large as they get.
+- The figures under "How clean it is". Every row of every filter is also held to the two for suppression, at the frequencies where it leaks most.
+- No row can raise its input by more than 2.5 times, so the loudest recording doesn't overflow.
+- A pitch's speed is right to 0.0001 cents, at several pairs of sample rates, and a pitch that's infinite or isn't a number is refused.
+- Voices on several cores can share a recording.
+- The optimized build gives the same note in blocks as all at once. The proofs are about the source, so test/built.sh builds and runs the programs in checks/.
