@@ -129,8 +129,11 @@ inline fn Run.render_fours(self, filter: Filter, groups: Groups, edit out: [F32]
       blends.next(),
     )
 
+    // Each of the four has its own position, rows and blend.
     prove every k in 0..4 {
       identical(samples[k], @sample_at(filter, @start + (4 * four + k) * @speed))
+    } by {
+      cases k
     }
 
     for k in 0..4 { out[4 * four + k] = samples[k] }
