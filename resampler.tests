@@ -68,6 +68,23 @@ test "a recording at another sample rate keeps its pitch" {
   for i in 100..400 { expect out[i].is_near(expected[i], 0.00005) }
 }
 
+// At these speeds, the samples keep falling on the same two or three places between phases.
+test "a high tone is as clean as README.md states when the rates are in a simple ratio" {
+  (recording_rate, output_rate) = each((48_000, 32_000), (32_000, 48_000), (16_000, 48_000))
+  hertz = 0.372 * F64(min(recording_rate, output_rate))
+  recording = Recording.new(tone(5000, hertz / F64(recording_rate)), recording_rate)
+  var voice = Voice.new(recording, 0.0, output_rate)
+  out = voice.next_block(3200)[200..].map(sample => F64(sample))
+  pure = tone(3200, hertz / F64(output_rate))[200..].map(sample => F64(sample))
+
+  // The grit is what's left once as much of the pure tone as fits is taken away.
+  tone_power = pure.sum(sample => sample * sample)
+  var gain = 0.0, grit_power = 0.0
+  for i, sample in out { gain += sample * pure[i] / tone_power }
+  for i, sample in out { grit_power += (sample - gain * pure[i]).powi(2) }
+  expect 10.0 * (grit_power / tone_power).log10() < -95.0
+}
+
 // The sizes of a recording's parts. It has a loop unless that part is empty.
 data Shape { attack: u8, looped: u8, tail: u8 }
 
