@@ -2,10 +2,14 @@ import math { tau }
 
 fn Filter.half_row(self, phase: Int) -> [F32] { @weights.chunk(phase, @groups * lanes) }
 
+fn Filter.whole_row(self, phase: Int) -> List<F32> {
+  @half_row(@phases - phase).reversed() + @half_row(phase)
+}
+
 // How much a row changes the level of a tone, whose frequency is in cycles per recorded sample.
 fn Filter.gain(self, phase: Int, frequency: F64) -> F64 {
   var real = 0.0, imaginary = 0.0
-  for tap, weight in @half_row(@phases - phase).reversed() + @half_row(phase) {
+  for tap, weight in @whole_row(phase) {
     real += F64(weight) * (tau * frequency * F64(tap)).cos()
     imaginary += F64(weight) * (tau * frequency * F64(tap)).sin()
   }
@@ -48,6 +52,54 @@ test "every row is as clean as README.md states, where it leaks most" {
     if frequency > 0.5 { break }
     for phase in 0..=filter.phases {
       expect 20.0 * filter.gain(phase, frequency).log10() < decibels
+    }
+  }
+}
+
+// What a sample makes of a tone, as a share of what it should be. `along` is the part that's in
+// step with the tone, which should be 1, and `across` is the part that's a quarter of a cycle out.
+data Response { along: F64, across: F64 }
+
+// The responses at each phase, and at each quarter of the way from one phase to the next.
+fn Filter.responses(self, frequency: F64) -> List<Response> {
+  half = @groups * lanes
+  angles = List.filled_by(2 * half, tap => tau * frequency * F64(tap + 1 - half))
+  cosines = @row_sums(angles.map(angle => angle.cos()))
+  sines = @row_sums(angles.map(angle => angle.sin()))
+  List.filled_by(4 * @phases, place => {
+    (phase, blend) = (place / 4, F64(place % 4) / 4.0)
+    x = (1.0 - blend) * cosines[phase] + blend * cosines[phase + 1]
+    y = (1.0 - blend) * sines[phase] + blend * sines[phase + 1]
+    angle = tau * frequency * F64(place) / F64(4 * @phases)
+    Response { along: x * angle.cos() + y * angle.sin(), across: y * angle.cos() - x * angle.sin() }
+  })
+}
+
+// The dot product of `input` with each row.
+fn Filter.row_sums(self, input: [F64]) -> List<F64> {
+  List.filled_by(@phases + 1, phase => {
+    var sum = 0.0
+    for tap, weight in @whole_row(phase) { sum += F64(weight) * input[tap] }
+    sum
+  })
+}
+
+// A pitch or a bend only chooses which places a note's samples fall on. So if every place gives
+// nearly the same response, no choice of them can add more grit.
+test "a tone keeps its level and is as clean as README.md states, wherever its samples fall" {
+  band = each(0..=max_semitones)
+
+  // A filter gets its highest tones at its lowest speed, which is the top of the band below.
+  highest = 0.75 * filters[max(band - 1, 0)].limit()
+
+  // The tones are closest together at the high end, where there's most grit.
+  for step in 0..=40 {
+    responses = filters[band].responses(highest * (1.0 - (F64(step) / 40.0).powi(2)))
+    gains = responses.map(response => response.along).sorted()
+    middle = (gains[0] + gains[gains.size - 1]) / 2.0
+    for response in responses {
+      expect (20.0 * response.along.log10()).abs() < 0.001
+      expect 20.0 * (response.along - middle).hypot(response.across).log10() < -95.0
     }
   }
 }

@@ -15,9 +15,9 @@ const sweep_steps = 60
 
 // What came out for one tone, with each level as a share of the tone's own.
 data Response {
-  peak: F64,  // The highest level.
-  gain: F64,  // The level of the tone itself, at its new pitch.
-  grit: F64,  // The RMS level of everything else.
+  peak: F64,    // The highest level.
+  change: F64,  // The most that any sample changes the level of the tone itself, in decibels.
+  grit: F64,    // The highest level of everything else.
 }
 
 // Plays a tone as both a cosine and a sine, which together show its level at every sample. The
@@ -31,17 +31,25 @@ fn response(semitones: F64, frequency: F64) -> Response {
   sine = play(List.filled_by(size, i => F32((tau * frequency * F64(i)).sin())), semitones, skipped)
 
   // Turning each sample back by the angle that it should have leaves 1 if it's perfect.
-  var peak = 0.0, along = 0.0, power = 0.0
+  var turned = List<(F64, F64)>(), peak = 0.0, least = F64.infinity(), most = -F64.infinity()
   for i in skipped..skipped + measured {
     (x, y) = (F64(cosine[i]), F64(sine[i]))
     angle = tau * frequency * speed * F64(i)
+    along = x * angle.cos() + y * angle.sin()
+    turned.push((along, y * angle.cos() - x * angle.sin()))
     peak = max(peak, x.hypot(y))
-    along += x * angle.cos() + y * angle.sin()
-    power += x * x + y * y
+    least = min(least, along)
+    most = max(most, along)
   }
 
-  gain = along / F64(measured)
-  Response { peak, gain, grit: max(power / F64(measured) - gain * gain, 0.0).sqrt() }
+  // The grit is that of the worst sample. An average would only hold for this pitch, since one
+  // that's very near it may put all its samples in the worst places.
+  var grit = 0.0
+  for (along, across) in turned {
+    grit = max(grit, (along - (least + most) / 2.0).hypot(across))
+  }
+
+  Response { peak, change: max(decibels(most), -decibels(least)), grit }
 }
 
 fn play(samples: [F32], semitones: F64, skipped: Int) -> List<F32> {
@@ -83,7 +91,7 @@ fn worst_damage() -> (F64, F64) {
   for semitones in pitches() {
     for step in 0..=25 {
       tone = response(semitones, 0.375 * F64(step) / 25.0 / max((semitones / 12.0).exp2(), 1.0))
-      change = max(change, decibels(tone.gain).abs())
+      change = max(change, tone.change)
       grit = max(grit, tone.grit)
     }
   }
