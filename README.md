@@ -43,18 +43,18 @@ It synthesizes one plucked note, and plays a minute of Bach's Prelude in C on si
     tmp/demo tmp/prelude.wav
 
 ## How clean it is
-checks/quality.stet measures these with test tones, at 241 pitches over the whole range, and fails if a stated figure isn't met. The limit is half the output's sample rate.
+checks/quality.stet measures these with test tones, at 241 pitches over the whole range, and fails if a stated figure isn't met. The last column is from a finer sweep of every filter's phases, which finds up to 0.5 dB more than those tones do. The limit is half the output's sample rate.
 
 | For | Stated | Worst measured |
 |-|-|-|
-| A tone that's pushed to 1.25 times the limit or more | Suppressed by 105 dB | 107.4 dB |
-| A tone that's pushed to the limit or anywhere past it | Suppressed by 93 dB | 94.2 dB |
+| A tone that's pushed to 1.25 times the limit or more | Suppressed by 105 dB | 107.1 dB |
+| A tone that's pushed to the limit or anywhere past it | Suppressed by 93 dB | 94.1 dB |
 | The level of a tone up to 75% of the limit (18 kHz at 48 kHz) | Within 0.001 dB | 0.0004 dB |
-| The grit that's added to that tone | 95 dB below it | 96.7 dB |
+| The grit that's added to that tone | 95 dB below it | 95.6 dB |
 
 The last two rows are for tones that are also within 75% of the recording's own limit. Between 75% and the limit, the filter rolls off.
 
-There's a filter for each semitone of speed, with a Kaiser window. At the recording's speed or below it has 64 taps and 128 phases, and each octave up doubles the taps and halves the phases. A sample blends the two nearest phases. The tables are worked out when your program is built. They add 1.2 MB to it, and the code adds nearly 1 MB.
+There's a filter for each semitone of speed, with a Kaiser window. At the recording's speed or below it has 64 taps and 160 phases, and each octave up doubles the taps and halves the phases. A sample blends the two nearest phases. The tables are worked out when your program is built. They add 1.4 MB to it, and the code adds nearly 1 MB.
 
 ## How fast it is
 A voice works on four samples at a time, each with two vectors of partial sums, or four if it's more than three octaves up. These are nanoseconds for one sample of one voice, on one core of an Intel Xeon (Emerald Rapids), as the best of three runs of bench/main.stet.
@@ -84,7 +84,7 @@ None of these relies on a check of the answer at run time.
 
 ## What's only tested
 - Output is within 0.000001 of full scale of a plain version's (plain.tests), which works out each weight for itself and adds in order, in double precision. That's tried with every filter, on noise and on input that makes the sums as large as they get.
-- The figures under "How clean it is". Every row of every filter is also held to the two for suppression, at the frequencies where it leaks most.
+- The figures under "How clean it is". Every row of every filter is also held to the two for suppression, at the frequencies where it leaks most. Every filter is held to the other two at each phase and between phases, so they don't depend on the pitches that were tried.
 - No row can raise its input by more than 2.5 times, so the loudest recording doesn't overflow.
 - A pitch's speed is right to 0.0001 cents, at several pairs of sample rates, and a pitch that's infinite or isn't a number is refused.
 - Voices on several cores can share a recording.

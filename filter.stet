@@ -9,8 +9,9 @@ import ./dot { lanes }
 import ./speed { Speed, max_octaves, max_semitones, one_sample }
 
 // The taps and phases of the filter for the recording's own speed, and for all slower ones.
+// Blending two phases adds grit, and it takes about this many to meet README.md's figure for that.
 const base_taps = 64
-const base_phases = 128
+const base_phases = 160
 
 // Every row is a whole number of groups of taps. A group is one vector on each side of the middle.
 const tap_group = 2 * lanes

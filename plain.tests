@@ -41,7 +41,7 @@ fn key_for(semitones: F64) -> F64 { max(semitones.ceil(), 0.0) }
 fn PlainVoice.weights(self, key: F64) -> List<(Int, F64)> {
   speed = 2.0.pow(key / 12.0)
   taps = 32 * (2.0 * speed).ceil().to_int_clamped()
-  phases = (128.0 / speed).ceil()
+  phases = (160.0 / speed).ceil()
   cutoff = 0.5 / speed - (100.0 - 7.95) / 14.36 / F64(taps) / 2.0
 
   index = @position >> 32

@@ -46,9 +46,9 @@ test "a tone comes out at the new pitch, with its level and timing" (cents: Cent
   heard = 0.375 * F64(share) / 100.0
 
   // The error is the window's ripple, plus what a tone bends away from a straight line between two
-  // phases. Those are 1/128 of a sample of output apart, or that semitone more.
+  // phases. Those are 1/160 of a sample of output apart, or that semitone more.
   ripple = 0.00002
-  bend = (tau * heard * 1.06 / 128.0).powi(2) / 8.0
+  bend = (tau * heard * 1.06 / 160.0).powi(2) / 8.0
   expect error_of_tone(heard / max(speed_of(cents), 1.0), cents, 1.0) < ripple + bend
 }
 
