@@ -77,7 +77,7 @@ These hold for every recording, pitch and block size.
 - **The end.** A note with no loop is finished exactly when it reaches its recording's end, and `render` counts no sample from there on. It leaves a block short only then, and fills the rest with silence. A note with a loop never finishes.
 - **Pitch.** `Voice.new` and `set_pitch` set the speed to `exp2(semitones / 12)` times the recording's rate over the output's, worked out in floats and rounded to 2^-32 of a sample. They refuse a pitch exactly when that isn't a number from 1/32 to 32, and a bend that's refused changes nothing. The proof knows nothing of what `exp2` returns.
 - **Filter.** A voice has the filter that's marked for its speed's key, or between keys for the next one up. At or below the recording's speed, it has the filter for that speed. How well each one filters is only measured.
-- **Recordings.** One is refused exactly when it has a bad sample or a bad loop.
+- **Recordings.** One is refused exactly when it has a bad sample or a bad loop. Otherwise it has the sample rate that you gave.
 - **Audio callbacks.** `Voice.new`, `render` and `set_pitch` never panic, hang or allocate, and the last two never free memory.
 
 None of these relies on a check of the answer at run time.

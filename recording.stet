@@ -100,6 +100,7 @@ pub fn Recording.new(samples: [F32], sample_rate: SampleRate, sustain: Loop? = n
   claim if succeeds { (result.rewind == 0) == (sustain is none) }
   claim if succeeds and sustain is none { result.end == samples.size }
   claim if succeeds { identical(result.source, Source { samples, sustain }) }
+  claim if succeeds { result.sample_rate == sample_rate }
 
   spec source = Source { samples, sustain }
   if samples.find_where(sample => not is_playable(sample)) is some(index) {

@@ -61,7 +61,8 @@ test "a tone that's pushed past the output's limit is suppressed" (cents: CentsU
 
 test "a recording at another sample rate keeps its pitch" {
   recording_rate = each(22_050, 44_100, 96_000)
-  recording = Recording.new(tone(1000, 440.0 / F64(recording_rate)), recording_rate)
+  sustain: Loop? = each(none, Loop { start: 0, end: 1000 })
+  recording = Recording.new(tone(1000, 440.0 / F64(recording_rate)), recording_rate, sustain)
   var voice = Voice.new(recording, 0.0, rate)
   out = voice.next_block(400)
   expected = tone(400, 440.0 / F64(rate))
