@@ -41,6 +41,10 @@ test "a pitch is in tune or refused, at any two rates" (cents: Cents) {
   }
 }
 
+test "a refusal explains why a pitch of under five octaves can be out of range" {
+  expect of_pitch(-59.0, 44_100, 48_000) fails problem and "{problem}".contains("sample rates")
+}
+
 test "a refusal names the pitch" {
   expect of_pitch(61.5, 48_000, 48_000) fails problem
     and "{problem}" == "a pitch of 61.5 semitones isn't within 5 octaves of the recording's speed"
