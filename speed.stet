@@ -23,6 +23,7 @@ pub data PitchOutOfRange { semitones: F64 }
 PitchOutOfRange is Shown {
   fn text(self) -> Text {
     "a pitch of {@semitones} semitones isn't within {max_octaves} octaves of the recording's speed"
+      + ", counting any difference in sample rates"
   }
 }
 

@@ -47,5 +47,7 @@ test "a refusal explains why a pitch of under five octaves can be out of range" 
 
 test "a refusal names the pitch" {
   expect of_pitch(61.5, 48_000, 48_000) fails problem
-    and "{problem}" == "a pitch of 61.5 semitones isn't within 5 octaves of the recording's speed"
+    and "{problem}"
+      == "a pitch of 61.5 semitones isn't within 5 octaves of the recording's speed"
+        + ", counting any difference in sample rates"
 }
