@@ -1,7 +1,7 @@
 # Notes
 
 ## Open questions about the spec
-None.
+- **Should a bend fade from one filter to the next?** The spec doesn't mention bends. Today, a bend across a key changes the filter at once, and so changes the level of any sound between 75% of the limit and the limit. That can click, twice in each cycle of a vibrato. At 48 kHz, the click's part below 14 kHz peaks 41 to 48 dB under full scale for a bright sawtooth, and 17 to 19 dB under for a lone tone at 21.5 kHz. A short crossfade would soften it. But the voice would run two filters meanwhile, and after a large bend upward the old one would let grit through.
 
 ## Rules that must always hold
 1. A note is in tune: it plays at the pitch that I ask for, on a key or between two.
@@ -17,7 +17,7 @@ None.
 - A note with no loop lasts for the recording's size divided by its speed, rounded up. The filter doesn't ring on past that.
 - An empty recording is allowed, and its notes are finished from the start.
 - Samples after a loop's end are never played, though they're checked. A loop isn't crossfaded, so its ends have to meet.
-- A note at the recording's own pitch is filtered too, so it isn't an exact copy, and a bend through that pitch doesn't click.
+- A note at the recording's own pitch is filtered too, so it isn't an exact copy.
 - A bend takes effect at once, with no glide. For a glide, bend a little before each block.
 - Output isn't clipped, and can overshoot the recording's peak near a sharp edge.
 - A sample below 1e-20 in size is played as 0.

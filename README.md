@@ -52,7 +52,7 @@ checks/quality.stet measures these with test tones, at 241 pitches over the whol
 | The level of a tone up to 75% of the limit (18 kHz at 48 kHz) | Within 0.001 dB | 0.0004 dB |
 | The grit that's added to that tone | 95 dB below it | 95.6 dB |
 
-The last two rows are for tones that are also within 75% of the recording's own limit. Between 75% and the limit, the filter rolls off.
+The last two rows are for tones that are also within 75% of the recording's own limit. Between 75% and the limit, the filter rolls off. Each key's filter does that differently, so a bend across a key can click if the note has much sound up there.
 
 There's a filter for each semitone of speed, with a Kaiser window. At the recording's speed or below it has 64 taps and 160 phases, and each octave up doubles the taps and halves the phases. A sample blends the two nearest phases. The tables are worked out when your program is built. They add 1.4 MB to it, and the code adds nearly 1 MB.
 
@@ -85,6 +85,7 @@ None of these relies on a check of the answer at run time.
 ## What's only tested
 - Output is within 0.000001 of full scale of a plain version's (plain.tests), which works out each weight for itself and adds in order, in double precision. That's tried with every filter, on noise and on input that makes the sums as large as they get.
 - The figures under "How clean it is". Every row of every filter is also held to the two for suppression, at the frequencies where it leaks most. Every filter is held to the other two at each phase and between phases, so they don't depend on the pitches that were tried.
+- A bend across a key changes a tone up to 75% of the limit by less than 0.0001 of its level.
 - No row can raise its input by more than 2.5 times, so the loudest recording doesn't overflow.
 - A pitch's speed is right to 0.0001 cents, at several pairs of sample rates, and a pitch that's infinite or isn't a number is refused.
 - Voices on several cores can share a recording.

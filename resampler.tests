@@ -163,6 +163,18 @@ test "a bent note goes on from where it was, with no click" {
   }
 }
 
+// The bend is far too small to hear, so any difference comes from the change of filter.
+test "a bend across a key doesn't click for a tone up to 75% of the limit" {
+  key = each(0..60)
+  frequency = each(0.1, 0.3, 0.375) / speed_of(100 * key)
+  var held = start(tone(4000, frequency), 100 * key)
+  _ = held.next_block(settling)
+  var bent = copy held
+  bent.set_pitch(F64(key) + 1e-7)
+  expected = held.next_block(16)
+  for i, sample in bent.next_block(16) { expect sample.is_near(expected[i], 0.0001) }
+}
+
 test "a note that's bent up gets a lower cutoff at once" {
   var voice = start(tone(2000, 0.3), 0)
   expect voice.next_block(300).any(sample => sample > 0.9)
