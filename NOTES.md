@@ -14,7 +14,7 @@
 
 ## Other rules that a user would notice
 - A note has no delay: its first sample is centered on the recording's first, with silence before it.
-- A note with no loop lasts for the recording's size divided by its speed, rounded up. The filter doesn't ring on past that.
+- A note with no loop lasts for the recording's size divided by its speed, rounded up. The filter doesn't ring on past that. The speed is itself rounded, which can add a sample: a second at 44.1 kHz lasts 48,001 samples at 48 kHz.
 - An empty recording is allowed, and its notes are finished from the start.
 - Samples after a loop's end are never played, though they're checked. A loop isn't crossfaded, so its ends have to meet.
 - A note at the recording's own pitch is filtered too, so it isn't an exact copy.

@@ -78,12 +78,12 @@ These hold for every recording, pitch and block size.
 - **Pitch.** `Voice.new` and `set_pitch` set the speed to `exp2(semitones / 12)` times the recording's rate over the output's, worked out in floats and rounded to 2^-32 of a sample. They refuse a pitch exactly when that isn't a number from 1/32 to 32, and a bend that's refused changes nothing. The proof knows nothing of what `exp2` returns.
 - **Filter.** A voice has the filter that's marked for its speed's key, or between keys for the next one up. At or below the recording's speed, it has the filter for that speed. How well each one filters is only measured.
 - **Recordings.** One is refused exactly when it has a bad sample or a bad loop. Otherwise it has the sample rate that you gave.
-- **Audio callbacks.** `Voice.new`, `render` and `set_pitch` never panic, hang or allocate, and the last two never free memory.
+- **Audio callbacks.** `Voice.new`, `render` and `set_pitch` never panic, hang or allocate, and the last two never free memory. The part about memory is checked in this package's native build. To have it checked in yours, put `claim never allocates` on your callback.
 
 None of these relies on a check of the answer at run time.
 
 ## What's only tested
-- Output is within 0.000001 of full scale of a plain version's (plain.tests), which works out each weight for itself and adds in order, in double precision. That's tried with every filter, on noise and on input that makes the sums as large as they get.
+- Output is within 0.000001 of full scale of a plain version's (plain.tests), which works out each weight for itself and adds in order, in double precision. That's tried with every filter, on noise and on input that makes the sums as large as they get. It isn't a guarantee: input that's crafted to make every addition round the same way reaches 0.00000096, near five octaves up. For a recording that's louder than full scale, the difference grows in proportion.
 - The figures under "How clean it is". Every row of every filter is also held to the two for suppression, at the frequencies where it leaks most. Every filter is held to the other two at each phase and between phases, so they don't depend on the pitches that were tried.
 - A bend across a key changes a tone up to 75% of the limit by less than 0.0001 of its level.
 - No row can raise its input by more than 2.5 times, so the loudest recording doesn't overflow.

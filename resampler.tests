@@ -231,8 +231,8 @@ test "a long block agrees with the plain version" {
 }
 
 // Noise mostly cancels itself out. Here every product of a sample has the same sign, so the sums
-// and their rounding are as large as they get.
-test "the input that rounds worst agrees with the plain version" {
+// are as large as they get.
+test "the input with the largest sums agrees with the plain version" {
   cents = 100 * each(0..=60) - 37
   semitones = F64(cents) / 100.0
   var plain = PlainVoice { samples: [], loop_start: 0, loop_end: 0 }
