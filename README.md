@@ -89,4 +89,4 @@ None of these relies on a check of the answer at run time.
 - No row can raise its input by more than 2.5 times, so the loudest recording doesn't overflow.
 - A pitch's speed is right to 0.0001 cents, at several pairs of sample rates, and a pitch that's infinite or isn't a number is refused.
 - Voices on several cores can share a recording.
-- The optimized build gives the same note in blocks as all at once. The proofs are about the source, so test/built.sh builds and runs the programs in checks/.
+- The optimized build gives the same note in blocks as all at once. The proofs are about the source, so test/built.sh builds and runs the programs in checks/, and test/avx2.sh does so without AVX-512.
