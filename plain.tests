@@ -6,7 +6,13 @@ import math { pi }
 const unit = 4_294_967_296.0  // A position is a whole number of 2^-32 samples.
 
 // It repeats `loop_start..loop_end` if that isn't empty.
-pub data PlainVoice { samples: List<F32>, loop_start: Int, loop_end: Int, position: Int = 0 }
+pub data PlainVoice {
+  samples: List<F32>,
+  loop_start: Int,
+  loop_end: Int,
+  fade: Int = 0,
+  position: Int = 0,
+}
 
 // The next samples, at so many semitones above the recording.
 pub fn PlainVoice.play(edit self, semitones: F64, size: Size) -> List<F64> {
@@ -58,11 +64,18 @@ fn PlainVoice.weights(self, key: F64) -> List<(Int, F64)> {
 }
 
 fn PlainVoice.sample(self, index: Int) -> F64 {
-  if @loop_start < @loop_end <= index {
-    return @samples[@loop_start + (index - @loop_start) % (@loop_end - @loop_start)]
+  if @loop_start < @loop_end and @loop_start <= index {
+    return @faded(@loop_start + (index - @loop_start) % (@loop_end - @loop_start))
   }
 
   if 0 <= index < @samples.size { @samples[index] } else { 0.0 }
+}
+
+fn PlainVoice.faded(self, index: Int) -> F64 {
+  k = index - (@loop_end - @fade)
+  if k < 0 { return @samples[index] }
+  w = F64(k + 1) / F64(@fade + 1)
+  (1.0 - w) * F64(@samples[index]) + w * F64(@samples[@loop_start - @fade + k])
 }
 
 // A sinc under a Kaiser window.

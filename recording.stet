@@ -17,8 +17,17 @@ const quietest: F32 = 1e-20
 const longest_step = 1 << max_octaves
 
 // After the sample before `end`, a note goes on from the sample at `start`, for as long as it's
-// played.
-pub data Loop { start: Int, end: Int }
+// held. To hide that join, the loop's last `fade` samples are blended with those before `start`.
+pub data Loop { start: Int, end: Int, fade: Int = 0 }
+
+spec fn Loop.fits_in(self, size: Int) -> Bool {
+  0 <= @start < @end <= size and 0 <= @fade <= @end - @start and @fade <= @start
+}
+
+// Whether the loop's ends are in order, but its fade doesn't fit them.
+fn Loop.has_bad_fade(self) -> Bool {
+  0 <= @start < @end and not (0 <= @fade <= min(@end - @start, @start))
+}
 
 pub type BadRecording = bad_sample(Size) | bad_loop(Loop)
 
@@ -26,6 +35,9 @@ BadRecording is Shown {
   fn text(self) -> Text {
     match self {
       :bad_sample(index) => "sample {index} isn't a number from -{loudest} to {loudest}"
+      :bad_loop(part) if part.has_bad_fade() =>
+        "the fade of {part.fade} is negative, or is longer than the loop {part.start}..{part.end}"
+          + " or than what comes before it"
       :bad_loop(part) => "the loop {part.start}..{part.end} is empty, or isn't inside the recording"
     }
   }
@@ -37,13 +49,26 @@ internal spec data Source { samples: List<F32>, sustain: Loop? }
 // The sound that a note plays, for all time. It's silent before the samples, and after them too,
 // unless it goes round a loop.
 internal spec fn Source.sound_at(self, time: Int) -> F32 {
-  index = if @sustain is some(part) and part.start < part.end <= time {
+  part = @sustain else return audible(@recorded_at(time))
+  index = if part.start < part.end <= time {
     part.start + (time - part.start) % (part.end - part.start)
   } else {
     time
   }
 
-  if 0 <= index < @samples.size { audible(@samples[index]) } else { 0.0 }
+  audible(@faded_at(part, index))
+}
+
+spec fn Source.recorded_at(self, index: Int) -> F32 {
+  if 0 <= index < @samples.size { @samples[index] } else { 0.0 }
+}
+
+// A sample from before the loop's end, on a lap that goes back to its start.
+spec fn Source.faded_at(self, part: Loop, index: Int) -> F32 {
+  k = index - (part.end - part.fade)
+  if not (0 <= k < part.fade) { return @recorded_at(index) }
+  w = F64(k + 1) / F64(part.fade + 1)
+  F32((1.0 - w) * F64(@recorded_at(index)) + w * F64(@recorded_at(part.start - part.fade + k)))
 }
 
 spec fn audible(sample: F32) -> F32 {
@@ -96,7 +121,7 @@ pub fn Recording.new(samples: [F32], sample_rate: SampleRate, sustain: Loop? = n
     fails BadRecording {
   claim fails
     == (samples.any(sample => not (-1e30 <= sample <= 1e30))
-      or (sustain is some(part) and not (0 <= part.start < part.end <= samples.size)))
+      or (sustain is some(part) and not part.fits_in(samples.size)))
   claim if succeeds { (result.rewind == 0) == (sustain is none) }
   claim if succeeds and sustain is none { result.end == samples.size }
   claim if succeeds { identical(result.source, Source { samples, sustain }) }
@@ -119,14 +144,23 @@ pub fn Recording.new(samples: [F32], sample_rate: SampleRate, sustain: Loop? = n
     }
   }
 
-  if not (0 <= part.start < part.end <= samples.size) { fail BadRecording.bad_loop(part) }
+  if not (0 <= part.start < part.end <= samples.size) or part.has_bad_fade() {
+    fail BadRecording.bad_loop(part)
+  }
 
   // A very short loop is taken several times over, so that one rewind makes up for any step. A
   // rewind lands a margin into the loop, where no filter reaches what came before it.
   length = part.end - part.start
   rewind = longest_step.round_up(length)
   end = part.start + margin + rewind
-  var tape = start_tape(samples[..part.end], end + 2 * margin)
+  fade_start = part.end - part.fade
+  var tape = start_tape(samples[..fade_start], end + 2 * margin)
+  for k in 0..part.fade {
+    share = F64(k + 1) / F64(part.fade + 1)
+    (going, coming) = (samples[fade_start + k], samples[fade_start + k - length])
+    tape.push(as_stored(F32((1.0 - share) * F64(going) + share * F64(coming))))
+  }
+
   for at in tape.size..end + 2 * margin {
     invariant tape.size == at and source.is_on(tape)
 
@@ -147,11 +181,12 @@ simd fn start_tape(samples: [F32], full_size: Int) -> List<F32> {
   var tape = List<F32>()
   tape.reserve_exact(full_size)
   tape.grow_by(margin, 0.0)
-  for sample in samples {
-    tape.push(if sample.abs() < quietest { 0.0 } else { sample })
-  }
-
+  for sample in samples { tape.push(as_stored(sample)) }
   tape
+}
+
+inline fn as_stored(sample: F32) -> F32 {
+  if sample.abs() < quietest { 0.0 } else { sample }
 }
 
 // This is false for a NaN too.

@@ -18,3 +18,31 @@ test "a failure says what's wrong" {
   expect "{BadRecording.bad_loop(Loop { start: 5, end: 2 })}"
     == "the loop 5..2 is empty, or isn't inside the recording"
 }
+
+test "a fade can be as long as the loop, or as what comes before it" {
+  (start, fade) = each((2000, 2000), (5000, 1000), (3000, 3000), (0, 0))
+  recording = Recording.new(List.filled(10_000, F32(1)), 48_000, Loop { start, end: 6000, fade })
+  expect recording.tape.value[margin..margin + 7000].all(sample => sample == 1.0)
+}
+
+test "a fade that doesn't fit is refused, and is blamed" {
+  (start, fade) =
+    each((2000, 2001), (2000, -1), (5000, 1001), (0, 1), (1, Int.min_value()), (1, Int.max_value()))
+  part = Loop { start, end: 6000, fade }
+  expect Recording.new(List.filled(10_000, F32(1)), 48_000, part) fails :bad_loop(_)
+  expect "{BadRecording.bad_loop(part)}"
+    == "the fade of {fade} is negative, or is longer than the loop {start}..6000"
+      + " or than what comes before it"
+}
+
+test "a fade isn't blamed for a loop's bad ends" {
+  (start, end) = each((-1, 2), (1, 1), (2, 1), (2, 4), (Int.min_value(), Int.max_value()))
+  part = Loop { start, end, fade: 1 }
+  expect Recording.new([0.1, 0.2, 0.3], 48_000, part) fails :bad_loop(_)
+  expect not "{BadRecording.bad_loop(part)}".contains("fade")
+}
+
+test "a blend that's far too quiet to hear is kept as silence" {
+  recording = Recording.new([-2e-20, 3e-20], 48_000, Loop { start: 1, end: 2, fade: 1 })
+  expect recording.tape.value[margin..margin + 3] == [-2e-20, 0.0, 0.0]
+}

@@ -86,13 +86,20 @@ test "a high tone is as clean as README.md states when the rates are in a simple
   expect 10.0 * (grit_power / tone_power).log10() < -95.0
 }
 
-// The sizes of a recording's parts. It has a loop unless that part is empty.
-data Shape { attack: u8, looped: u8, tail: u8 }
+// The sizes of a recording's parts. It has a loop unless that part is empty. Its fade is a share of
+// the longest that would fit.
+data Shape { attack: u8, looped: u8, tail: u8, faded: Percent = 0 }
+
+fn Shape.fade(self) -> Int { Int(min(@attack, @looped)) * @faded / 100 }
 
 fn Shape.samples(self) -> List<F32> { noise(Int(@attack) + @looped + @tail, 1) }
 
 fn Shape.sustain(self) -> Loop? {
-  if @looped == 0 { none } else { Loop { start: @attack, end: Int(@attack) + @looped } }
+  if @looped == 0 {
+    none
+  } else {
+    Loop { start: @attack, end: Int(@attack) + @looped, fade: @fade() }
+  }
 }
 
 fn bits_of(samples: [F32]) -> List<u32> { samples.map(sample => sample.bits()) }
@@ -198,7 +205,12 @@ type BlockSize = Int where 0 <= it <= 40
 type Steps = List<Step> where it.size <= 6
 
 fn Shape.plain_voice(self) -> PlainVoice {
-  PlainVoice { samples: @samples(), loop_start: @attack, loop_end: Int(@attack) + @looped }
+  PlainVoice {
+    samples: @samples(),
+    loop_start: @attack,
+    loop_end: Int(@attack) + @looped,
+    fade: @fade(),
+  }
 }
 
 fn expect_near(block: [F32], expected: [F64]) {
@@ -228,6 +240,16 @@ test "a long block agrees with the plain version" {
   cents = each(-3100, -537, 0, 411, 1290)
   var voice = start(shape.samples(), cents, shape.sustain()), plain = shape.plain_voice()
   expect_near(voice.next_block(301), plain.play(F64(cents) / 100.0, 301))
+}
+
+const ten_samples: List<F32> = [0.0, 0.8, 0.4, -0.8, 0.2, -0.4, 0.6, 0.4, 0.1, -0.1]
+const faded_lap: List<F32> = [0.2, -0.1, 0.5, -0.5]
+
+test "every lap of a held note is faded, even the first" {
+  cents = each(-1200, 0, 6000)
+  var looped = start(ten_samples, cents, Loop { start: 4, end: 8, fade: 3 })
+  var straight = start(ten_samples[..4] + faded_lap.repeat(25_000), cents)
+  expect_near(looped.next_block(3000), straight.next_block(3000).map(sample => F64(sample)))
 }
 
 // Noise mostly cancels itself out. Here every product of a sample has the same sign, so the sums
