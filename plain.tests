@@ -20,10 +20,26 @@ pub fn PlainVoice.play(edit self, semitones: F64, size: Size) -> List<F64> {
   for _ in 0..size {
     is_over = @loop_start == @loop_end and F64(@position) / unit >= F64(@samples.size)
     out.push(if is_over { 0.0 } else { @filtered(key_for(semitones)) })
-    @position += (2.0.pow(semitones / 12.0) * unit).round().to_int_clamped()
+    @skip(semitones, 1)
   }
 
   out
+}
+
+pub fn PlainVoice.skip(edit self, semitones: F64, size: Size) {
+  @position += size * (2.0.pow(semitones / 12.0) * unit).round().to_int_clamped()
+}
+
+// The laps that it would play if it were released now, written out as a recording with no loop.
+pub fn PlainVoice.written_out(self) -> List<F32> {
+  var sound = copy @samples[..@loop_start]
+  before_fade = @loop_end - @loop_start - @fade
+  while @loop_start < @loop_end
+      and F64(sound.size + before_fade) <= F64(@position) / unit + 1024.0 {
+    for index in @loop_start..@loop_end { sound.push(F32(@faded(index))) }
+  }
+
+  sound + @samples[@loop_start..]
 }
 
 // The recording at the voice's position, through the filter for a key.

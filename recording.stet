@@ -1,7 +1,7 @@
 // A recorded note, laid out so that a filter can read around any position without a special case.
 
 import ./filter { max_taps }
-import ./speed { SampleRate, max_octaves, one_sample }
+import ./speed { Fraction, SampleRate, max_octaves, one_sample }
 
 // The furthest that any filter reads to either side of a position.
 pub const margin = max_taps / 2
@@ -48,15 +48,17 @@ internal spec data Source { samples: List<F32>, sustain: Loop? }
 
 // The sound that a note plays, for all time. It's silent before the samples, and after them too,
 // unless it goes round a loop.
-internal spec fn Source.sound_at(self, time: Int) -> F32 {
-  part = @sustain else return audible(@recorded_at(time))
+internal spec fn Source.sound_at(self, time: Int) -> F32 { audible(@held_at(time)) }
+
+spec fn Source.held_at(self, time: Int) -> F32 {
+  part = @sustain else return @recorded_at(time)
   index = if part.start < part.end <= time {
     part.start + (time - part.start) % (part.end - part.start)
   } else {
     time
   }
 
-  audible(@faded_at(part, index))
+  @faded_at(part, index)
 }
 
 spec fn Source.recorded_at(self, index: Int) -> F32 {
@@ -71,29 +73,67 @@ spec fn Source.faded_at(self, part: Loop, index: Int) -> F32 {
   F32((1.0 - w) * F64(@recorded_at(index)) + w * F64(@recorded_at(part.start - part.fade + k)))
 }
 
+// The recording with no loop that a released note plays. It has the laps written out as far as
+// `exit`, where the last one's fade would begin, and goes on from there as it was recorded.
+internal spec fn Source.written_out(self, exit: Int) -> Source {
+  part = @sustain else return self
+  fade_start = part.end - part.fade
+  samples = range_list(0, exit + @samples.size - fade_start)
+    .map(time => if time < exit { @held_at(time) } else { @recorded_at(fade_start + time - exit) })
+
+  Source { samples, sustain: none }
+}
+
+// Whether `exit` is where a lap's fade begins, for the first lap in which that's over 1,024 samples
+// after a position. The position is in fixed point.
+internal spec fn Source.is_exit_for(self, position: Int, exit: Int) -> Bool {
+  part = @sustain else return false
+  (first, lap) = (part.end - part.fade, part.end - part.start)
+  too_soon = position + 1024 * one_sample
+  lap > 0
+    and exit >= first
+    and (exit - first) % lap == 0
+    and exit * one_sample > too_soon
+    and (exit == first or (exit - lap) * one_sample <= too_soon)
+}
+
 spec fn audible(sample: F32) -> F32 {
   if sample.abs() < 1e-20 { 0.0 } else { sample }
 }
 
-// Whether a tape has the sound, from a margin before its start.
-internal spec fn Source.is_on(self, tape: [F32]) -> Bool {
-  every at in 0..tape.size { identical(tape[at], @sound_at(at - margin)) }
+// Whether a tape has the sound, from a margin before `time`.
+internal spec fn Source.is_on(self, tape: [F32], time: Int) -> Bool {
+  every at in 0..tape.size { identical(tape[at], @sound_at(time + at - margin)) }
 }
 
 // Copies of a Recording share its samples, so every voice can have one.
 //
-// A voice's position is below `end`, and the sample at position i is `tape[margin + i]`. The tape
-// starts with a margin of silence. With no loop, it ends with one too, and `rewind` is 0. A loop is
-// written out again and again, so that a voice that reaches `end` can go back by `rewind` and find
-// the same samples under the whole of its filter.
+// A held voice's position is below `end`, and the sample at position i is `tape[margin + i]`. The
+// tape starts with a margin of silence. With no loop, it ends with one too, and `rewind` is 0. A
+// loop is written out again and again, so that a voice that reaches `end` can go back by `rewind`
+// and find the same samples under the whole of its filter.
+//
+// After a loop and its margin, the tape has the ending, for voices that have been released. That's
+// the samples from `fade_start` on, as they were recorded, and then two margins of silence.
 pub type Recording {
   pub readonly sample_rate: SampleRate,
   internal readonly tape: Frozen<List<F32>>,
   internal readonly end: Size,
   internal readonly rewind: Size,
+  internal readonly lap: Size = 0,
+  internal readonly fade_start: Size = 0,
+  internal readonly ending_size: Size = 0,
   internal readonly source: ProofOnly<Source>,
-} where tape.size == end + 2 * margin and (rewind == 0 or longest_step <= rewind <= end)
-  claim @source.is_on(@tape.value)
+}
+  where if rewind == 0 {
+    tape.size == end + 2 * margin
+  } else {
+    tape.size == end + ending_size + 4 * margin
+      and longest_step <= rewind <= end
+      and 0 < lap <= rewind
+      and fade_start <= end
+  }
+  claim @source.is_on(@tape.value[..@end + 2 * margin], 0)
 
   // With no loop, a note ends where its samples do.
   claim if @source.sustain is none { @rewind == 0 and @end == @source.samples.size }
@@ -104,6 +144,17 @@ pub type Recording {
       and @rewind > 0
       and @rewind % (part.end - part.start) == 0
       and @end - @rewind >= part.start + margin
+  }
+
+  // The ending takes over from a lap where its fade would begin.
+  claim if @source.sustain is some(part) {
+    @lap == part.end - part.start
+      and @fade_start == part.end - part.fade
+      and @ending_size == @source.samples.size - @fade_start
+  }
+
+  claim every at in @end + 2 * margin..@tape.size {
+    identical(@tape.value[at], audible(@source.recorded_at(@fade_start + at - @end - 2 * margin)))
   }
 
 // Where a voice is on the tape, once it has moved so far through the sound. Both are in fixed
@@ -154,7 +205,8 @@ pub fn Recording.new(samples: [F32], sample_rate: SampleRate, sustain: Loop? = n
   rewind = longest_step.round_up(length)
   end = part.start + margin + rewind
   fade_start = part.end - part.fade
-  var tape = start_tape(samples[..fade_start], end + 2 * margin)
+  ending = samples[fade_start..]
+  var tape = start_tape(samples[..fade_start], end + ending.size + 4 * margin)
   for k in 0..part.fade {
     share = F64(k + 1) / F64(part.fade + 1)
     (going, coming) = (samples[fade_start + k], samples[fade_start + k - length])
@@ -162,18 +214,72 @@ pub fn Recording.new(samples: [F32], sample_rate: SampleRate, sustain: Loop? = n
   }
 
   for at in tape.size..end + 2 * margin {
-    invariant tape.size == at and source.is_on(tape)
+    invariant tape.size == at and source.is_on(tape, 0)
 
     proof sound_repeats(source, part, at - margin - length, length)
     tape.push(tape[at - length])
   }
 
-  Recording { sample_rate, tape: Frozen.of(tape), end, rewind, source: proof_only(source) }
+  add_samples(edit tape, ending)
+  tape.grow_by(2 * margin, 0.0)
+  Recording {
+    sample_rate,
+    tape: Frozen.of(tape),
+    end,
+    rewind,
+    lap: length,
+    fade_start,
+    ending_size: ending.size,
+    source: proof_only(source),
+  }
+}
+
+// Where a note that's released at `index` leaves the loop. No filter has read that far yet.
+internal fn Recording.exit_after(self, index: Size) -> Size {
+  require @rewind > 0, index < @end
+  claim every fraction: Fraction { @source.is_exit_for(index * one_sample + fraction, result) }
+
+  earliest = index + margin + 1
+  @fade_start + max(earliest - @fade_start, 0).round_up(@lap)
+}
+
+// A stretch is some of a note's sound, with a margin on each side. This one is of a note that's
+// held, from `index` until it has to stop or rewind.
+internal inline fn Recording.held_stretch(self, index: Size) -> [F32] {
+  require index < @end
+
+  @tape.value[index..@end + 2 * margin]
+}
+
+// The same for a note with a loop, at a time that may be any number of laps on.
+internal fn Recording.looped_stretch(self, time: Size) -> [F32] {
+  require @rewind > 0
+  claim result.size > 2 * margin and @source.is_on(result, time)
+
+  @held_stretch(if time < @end { time } else { @end - @rewind + (time - @end) % @rewind })
+}
+
+// The stretch from so many samples into the ending, to the end of the note.
+internal fn Recording.ending_stretch(self, into: Size) -> [F32] {
+  require @rewind > 0, margin <= into < @ending_size
+
+  @tape.value[@end + margin + into..@tape.size - margin]
+}
+
+// The stretch from a margin before `exit` to a margin after it, where a filter may read both the
+// laps and the ending. It can't be kept on the tape, because around a short loop the filter may
+// reach the attack too, and how far back that is depends on the release.
+internal fn Recording.splice(self, exit: Size, edit stretch: [F32]) {
+  require @rewind > 0, exit >= margin, stretch.size == 4 * margin
+  claim @source.written_out(exit).is_on(stretch, exit - margin)
+
+  stretch[..2 * margin].copy_from(@looped_stretch(exit - margin)[..2 * margin])
+  stretch[2 * margin..].copy_from(@tape.value[@end + 2 * margin..@end + 4 * margin])
 }
 
 // The tape is given all its room at once. Growing it would leave freed blocks and spare room
 // behind.
-simd fn start_tape(samples: [F32], full_size: Int) -> List<F32> {
+fn start_tape(samples: [F32], full_size: Int) -> List<F32> {
   claim result.size == margin + samples.size
   claim every at in 0..margin { identical(result[at], 0.0) }
   claim every at in margin..result.size { identical(result[at], audible(samples[at - margin])) }
@@ -181,8 +287,18 @@ simd fn start_tape(samples: [F32], full_size: Int) -> List<F32> {
   var tape = List<F32>()
   tape.reserve_exact(full_size)
   tape.grow_by(margin, 0.0)
-  for sample in samples { tape.push(as_stored(sample)) }
+  add_samples(edit tape, samples)
   tape
+}
+
+simd fn add_samples(edit tape: List<F32>, samples: [F32]) {
+  claim tape.size == old tape.size + samples.size
+  claim every at in 0..old tape.size { identical(tape[at], (old tape)[at]) }
+  claim every at in old tape.size..tape.size {
+    identical(tape[at], audible(samples[at - old tape.size]))
+  }
+
+  for sample in samples { tape.push(as_stored(sample)) }
 }
 
 inline fn as_stored(sample: F32) -> F32 {

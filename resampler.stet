@@ -7,10 +7,11 @@ must only panic explicitly
 
 part proofs/resampler
 
+import hint
 import ./filter { Band, Filter, band_after_bend, band_for, filters, is_band_for }
 import ./model { input_around, sample_of }
-import ./recording
-import ./run { Length, Run, longest_run }
+import ./recording { Source, margin }
+import ./run { Code, Length, Run, longest_run }
 import ./speed { Fraction, Speed, fraction_bits, one_sample }
 
 pub type Recording = recording.Recording
@@ -21,6 +22,10 @@ pub type PitchOutOfRange = speed.PitchOutOfRange
 
 // One note that's being played. Its next sample is taken from `fraction` past position `index` of
 // the recording.
+//
+// A release gives it an `exit`, which is the index at which it leaves the loop for the recording's
+// ending. From the release on, it isn't rewound, so its index counts through the laps that are
+// left.
 pub type Voice {
   recording: Recording,
   output_rate: SampleRate,
@@ -28,14 +33,32 @@ pub type Voice {
   band: Band,
   index: Size,
   fraction: Fraction,
+  exit: Size? = none,
 }
   // It has the filter for its own key, or between keys, for the next one up.
   claim is_band_for(@band, @speed)
 
-  // A note with a loop never runs out.
-  claim @recording.rewind == 0 or @index < @recording.end
+  // A note with a loop never runs out while it's held.
+  claim @recording.rewind == 0 or @exit is not none or @index < @recording.end
 
-spec fn Voice.position(self) -> Int { @index * one_sample + @fraction }
+  claim if @exit is some(exit) {
+    @recording.rewind > 0 and margin < exit <= 2 * @recording.end + margin
+  }
+
+internal spec fn Voice.position(self) -> Int { @index * one_sample + @fraction }
+
+// What the note is playing. Once it's released, that has no loop.
+internal spec fn Voice.source(self) -> Source {
+  if @exit is some(exit) { @recording.source.written_out(exit) } else { @recording.source }
+}
+
+internal spec fn Voice.is_looping(self) -> Bool { @source().sustain is not none }
+
+// Where the note will be after so many samples, unless it's bent or released first.
+spec fn Voice.position_after(self, count: Int) -> Int {
+  position = @position() + count * @speed
+  if @is_looping() { @recording.rewound(position) } else { position }
+}
 
 // The sample that's so many after the note's next one, unless it's bent first. This is worked out
 // from the recording's own samples and loop, with no tape, rewinds, runs or blocks.
@@ -44,7 +67,7 @@ internal spec fn Voice.sample(self, ahead: Int) -> F32 {
 
   require ahead >= 0
 
-  source = @recording.source
+  source = @source()
   position = @position() + ahead * @speed
   if source.sustain is none and position >= source.samples.size * one_sample { return 0.0 }
   sample_of(source, filters[@band], position)
@@ -93,11 +116,36 @@ pub fn Voice.set_pitch(edit self, semitones: F64) fails PitchOutOfRange {
   @band = band_after_bend(@speed, @band)
 }
 
-// Whether the note has passed the end of its recording. One with a loop never does.
-pub fn Voice.is_finished(self) -> Bool {
-  claim result == (@recording.rewind == 0 and @position() >= @recording.end * one_sample)
+// Lets go of a note that's held on its loop. It plays a last lap with no fade, and then the rest of
+// the recording. The last lap is the first whose fade would begin over 1,024 of the recording's
+// samples from here. This does nothing if the note has no loop, or has been released already.
+pub fn Voice.release(edit self) {
+  claim never allocates
+  claim never frees
+  claim never panics
+  claim terminates
 
-  @index >= @recording.end
+  claim not @is_looping()
+  claim identical(self, Voice { ..old self, exit: @exit })
+  claim if (old self).is_looping() {
+    @exit is some(exit) and @recording.source.is_exit_for(@position(), exit)
+  } else {
+    identical(self, old self)
+  }
+
+  if @recording.rewind > 0 and @exit is none { @exit = @recording.exit_after(@index) }
+}
+
+// Whether the note has passed the end of its recording. One with a loop has to be released first.
+pub fn Voice.is_finished(self) -> Bool {
+  claim result == (not @is_looping() and @position() >= @source().samples.size * one_sample)
+
+  @index >= @end()
+}
+
+// The index at which the note has to stop or rewind.
+inline fn Voice.end(self) -> Int {
+  if @exit is some(exit) { exit + @recording.ending_size } else { @recording.end }
 }
 
 // Overwrites `out` with the note's next samples, and returns how many there were. That's less than
@@ -119,25 +167,28 @@ pub simd fn Voice.render(edit self, edit out: [F32]) -> Size {
   claim every i in result..out.size { out[i] == 0.0 }
 
   // The note moves on by exactly its speed for each sample, less any whole laps of its loop.
-  claim @position() == @recording.rewound(start + result * @speed)
-  claim if @recording.rewind == 0 { @position() == start + result * @speed }
+  claim if @is_looping() { @position() == @recording.rewound(start + result * @speed) }
+  claim if not @is_looping() { @position() == start + result * @speed }
   claim identical(self, Voice { ..old self, index: @index, fraction: @fraction })
 
   // With no loop, even the last sample that's counted is from before the recording's end.
-  claim if @recording.rewind == 0 and result > 0 {
-    start + (result - 1) * @speed < @recording.source.samples.size * one_sample
+  claim if not @is_looping() and result > 0 {
+    start + (result - 1) * @speed < @source().samples.size * one_sample
   }
 
   var count: Size = 0
-  while count < out.size and @index < @recording.end {
+  while count < out.size and @index < @end() {
     invariant every i in 0..count { identical(out[i], (old self).sample(i)) }
-    invariant @position() == @recording.rewound(start + count * @speed)
-    invariant if @recording.rewind == 0 and count > 0 {
-      @position() - @speed < @recording.end * one_sample
+    invariant @position() == (old self).position_after(count)
+    invariant if not @is_looping() and count > 0 { @position() - @speed < @end() * one_sample }
+
+    wanted = min(out.size - count, longest_run)
+    length = if @exit is some(exit) and exit - margin <= @index < exit + margin {
+      @render_near_exit(exit, edit out[count..count + wanted])
+    } else {
+      @render_run(@stretch(), :unrolled, edit out[count..count + wanted])
     }
 
-    length = @samples_before_end(min(out.size - count, longest_run))
-    @render_run(edit out[count..count + length])
     prove every i in count..count + length { identical(out[i], (old self).sample(i)) } by {
       note_goes_on(old self, self, count, i - count)
     }
@@ -163,39 +214,83 @@ pub simd fn Voice.render(edit self, edit out: [F32]) -> Size {
   count
 }
 
-// How many of the next samples come before the note has to stop or rewind.
-inline fn Voice.samples_before_end(self, wanted: Length) -> Length {
-  require wanted > 0, @index < @recording.end
-  claim 0 < result <= wanted and @has_room_for(result)
+// The part of the tape that the note is about to play, with a margin on each side.
+inline fn Voice.stretch(self) -> [F32] {
+  proved require @index < @end()
+  proved require if @exit is some(exit) { not (exit - margin <= @index < exit + margin) }
+  claim @can_play(result)
 
-  if @has_room_for(wanted) { return wanted }
-  left = @recording.end - @index
-  (left * one_sample - @fraction).ceil_div(@speed)
+  exit = @exit else return @recording.held_stretch(@index)
+  if @index >= exit { return @recording.ending_stretch(@index - exit) }
+  @recording.looped_stretch(@index).first_items(exit - @index + margin)
 }
 
-// Whether the last of so many samples comes before the end.
-inline fn Voice.has_room_for(self, length: Length) -> Bool {
-  (@fraction + (length - 1) * @speed) >> fraction_bits < @recording.end - @index
+// Whether a stretch has some of what the note plays next, and doesn't go past where that stops.
+spec fn Voice.can_play(self, stretch: [F32]) -> Bool {
+  0 < stretch.size - 2 * margin <= @end() - @index and @source().is_on(stretch, @index)
 }
 
-inline fn Voice.render_run(self, edit out: [F32]) {
-  require out.size <= longest_run, @index < @recording.end, @has_room_for(out.size)
-  claim every i in 0..out.size { identical(out[i], @sample(i)) }
+// This is kept out of line, so that other notes don't pay for its 16 KB of stack.
+simd fn Voice.render_near_exit(self, exit: Size, edit out: [F32]) -> Length {
+  require 0 < out.size <= longest_run
+  proved require @exit == exit, exit - margin <= @index < exit + margin, @index < @end()
+  claim @has_rendered(out, result)
 
-  run = Run { tape: @recording.tape.value[@index..], start: @fraction, speed: @speed }
-  run.render(filters[@band], edit out)
-  prove every i in 0..out.size { identical(out[i], @sample(i)) } by {
-    mul_monotonic(i, out.size - 1, @speed)
-    tape_gives_sample(@recording, @index, run, filters[@band], @fraction + i * @speed)
+  hint.no_inline()
+  var spliced = [F32(0); 4 * margin]
+  @recording.splice(exit, edit spliced)
+  stretch = spliced[@index - (exit - margin)..].first_items(@end() - @index + 2 * margin)
+  @render_run(stretch, :compact, edit out)
+}
+
+// Renders as many of the next samples as the stretch has and `out` can hold, and counts them.
+inline fn Voice.render_run(self, stretch: [F32], code: Code, edit out: [F32]) -> Length {
+  require 0 < out.size <= longest_run, stretch.size > 2 * margin
+  proved require @can_play(stretch)
+  claim @has_rendered(out, result)
+
+  length = @samples_within(stretch.size - 2 * margin, out.size)
+  run = Run { tape: stretch, start: @fraction, speed: @speed }
+  run.render(filters[@band], code, edit out[..length])
+  prove every i in 0..length { identical(out[i], @sample(i)) } by {
+    mul_monotonic(i, length - 1, @speed)
+    tape_gives_sample(@source(), @index, run, filters[@band], @fraction + i * @speed)
   }
+
+  length
+}
+
+// Whether `out` starts with so many of the next samples, all from before the note stops or rewinds.
+spec fn Voice.has_rendered(self, out: [F32], length: Int) -> Bool {
+  0 < length <= out.size
+    and @position() + (length - 1) * @speed < @end() * one_sample
+    and every i in 0..length { identical(out[i], @sample(i)) }
+}
+
+// How many of the next samples come before the index has gone up by `distance`.
+inline fn Voice.samples_within(self, distance: Size, wanted: Length) -> Length {
+  require wanted > 0, distance > 0
+  claim 0 < result <= wanted and @fits_within(distance, result)
+
+  if @fits_within(distance, wanted) { return wanted }
+  (distance * one_sample - @fraction).ceil_div(@speed)
+}
+
+inline fn Voice.fits_within(self, distance: Size, length: Length) -> Bool {
+  (@fraction + (length - 1) * @speed) >> fraction_bits < distance
 }
 
 inline fn Voice.advance(edit self, length: Length) {
-  require @has_room_for(length)
-  claim @position() == @recording.rewound((old self).position() + length * @speed)
+  proved require @position() + (length - 1) * @speed < @end() * one_sample
+  claim @position() == (old self).position_after(length)
 
   moved = @fraction + length * @speed
   index = @index + (moved >> fraction_bits)
-  @index = if index < @recording.end { index } else { index - @recording.rewind }
+  @index = if index < @recording.end or @exit is not none {
+    index
+  } else {
+    index - @recording.rewind
+  }
+
   @fraction = moved & (one_sample - 1)
 }

@@ -282,3 +282,213 @@ test "the loudest recording that's allowed doesn't overflow" (cents: Cents) {
   var voice = start(noise(3000, 5).map(sample => F32(1e30).copysign(sample)), cents)
   expect voice.next_block(100).all(sample => sample.abs() < 4e30)
 }
+
+// All that's left of a note, which has to finish.
+fn Voice.play_out(edit self, block_size: Size = 5000) -> List<F32> {
+  var note = List<F32>()
+  while not @is_finished() {
+    var block = List.filled(block_size, F32.nan())
+    count = @render(edit block)
+    expect count > 0 and block[count..].all(sample => sample == 0.0)
+    note.extend(block[..count])
+  }
+
+  note
+}
+
+fn whole_note(samples: [F32], cents: Cents) -> List<F32> {
+  var voice = start(samples, cents)
+  voice.play_out()
+}
+
+fn released_note(samples: [F32], cents: Cents, sustain: Loop?, after: Size) -> List<F32> {
+  var voice = start(samples, cents, sustain)
+  held = voice.next_block(after)
+  voice.release()
+  held + voice.play_out()
+}
+
+// The two may differ by the rounding of a fade.
+fn expect_same_note(note: [F32], expected: [F32]) {
+  expect note.size == expected.size
+  expect_near(note, expected.map(sample => F64(sample)))
+}
+
+fn long_noise() -> List<F32> { noise(10_000, 7) }
+
+const long_loop = Loop { start: 2000, end: 6000 }
+
+test "a note that's released early enough is the same as with no loop" {
+  (fade, cents, after, length) =
+    each((0, 0, 0, 10_000), (0, 0, 4975, 10_000), (500, 0, 4475, 10_000), (0, -1200, 9951, 20_000))
+  note = released_note(long_noise(), cents, Loop { ..long_loop, fade }, after)
+  expect note.size == length
+  expect bits_of(note) == bits_of(whole_note(long_noise(), cents))
+}
+
+test "a note that's released a sample later goes round once more" {
+  (cents, after, length) = each((0, 4976, 14_000), (-1200, 9952, 28_000))
+  samples = long_noise()
+  note = released_note(samples, cents, long_loop, after)
+  expect note.size == length
+  expect bits_of(note) == bits_of(whole_note(samples[..6000] + samples[2000..], cents))
+}
+
+test "every lap of a released note is faded but its last" {
+  (after, laps, length) = each((4476, 1, 14_000), (5750, 1, 14_000), (100_000, 24, 106_000))
+  samples = long_noise()
+  lap = samples[2000..5500] + List.filled_by(500, k => {
+    w = F32(k + 1) / 501.0
+    (1.0 - w) * samples[5500 + k] + w * samples[1500 + k]
+  })
+
+  note = released_note(samples, 0, Loop { ..long_loop, fade: 500 }, after)
+  expect note.size == length
+  expect_same_note(note, whole_note(samples[..2000] + lap.repeat(laps) + samples[2000..], 0))
+}
+
+test "a short loop goes round many times after a release" {
+  (cents, length) = each((0, 1030), (-1200, 2060), (6000, 33))
+  note = released_note(ten_samples, cents, Loop { start: 4, end: 8, fade: 3 }, 0)
+  expect note.size == length
+  expect_same_note(
+    note,
+    whole_note(ten_samples[..4] + faded_lap.repeat(255) + ten_samples[4..], cents),
+  )
+}
+
+test "releasing a note again changes nothing, even once it has finished" {
+  var voice = start(long_noise(), 0, long_loop)
+  var note = voice.next_block(4976)
+  voice.release()
+  note.append(voice.next_block(9500 - 4976))
+  voice.release()
+  note.append(voice.play_out())
+  expect bits_of(note) == bits_of(released_note(long_noise(), 0, long_loop, 4976))
+
+  voice.release()
+  expect voice.is_finished() and voice.next_block(10).all(sample => sample == 0.0)
+}
+
+test "a release leaves another voice on the recording as it was" {
+  recording = Recording.new(long_noise(), rate, long_loop)
+  var released = Voice.new(recording, 0.0, rate), held = Voice.new(recording, 0.0, rate)
+  _ = released.next_block(4976)
+  released.release()
+  _ = released.play_out()
+
+  var alone = start(long_noise(), 0, long_loop)
+  expect bits_of(held.next_block(100_000)) == bits_of(alone.next_block(100_000))
+  expect not held.is_finished()
+}
+
+test "voices on several cores can be released at different times" {
+  recording = Recording.new(noise(400, 4), rate, Loop { start: 100, end: 300, fade: 50 })
+  times = List.filled_by(16, i => 150 * i)
+  expect parallel.map(times, after => let_go(recording, after))
+    == times.map(after => let_go(recording, after))
+}
+
+fn let_go(recording: Recording, after: Int) -> List<F32> {
+  var voice = Voice.new(recording, 3.3, rate)
+  held = voice.next_block(after)
+  voice.release()
+  held + voice.play_out(64)
+}
+
+test "a bend doesn't change which lap is last" {
+  var voice = start(long_noise(), -1200, long_loop)
+  _ = voice.next_block(9952)
+  voice.release()
+  voice.set_pitch(12.0)
+  expect 9952 + voice.play_out().size == 14_464
+}
+
+test "a note with nothing after its loop finishes with its last lap" {
+  samples = long_noise()[..6000].list()
+  note = released_note(samples, 0, long_loop, 7000)
+  expect note.size == 10_000
+  expect bits_of(note) == bits_of(whole_note(samples + samples[2000..], 0))
+}
+
+test "releasing a note with no loop changes nothing" {
+  samples = long_noise()[..6000].list()
+  note = released_note(samples, 0, none, 100)
+  expect note.size == 6000
+  expect bits_of(note) == bits_of(whole_note(samples, 0))
+}
+
+// The most that two neighboring samples differ, in a tone whose loop's ends don't meet.
+fn largest_step(fade: Int) -> F32 {
+  note = released_note(tone(10_000, 440.0 / F64(rate)), 0, Loop { ..long_loop, fade }, 12_000)
+  expect note.size == 18_000
+  var largest = F32(0)
+  for i in 101..note.size - 100 { largest = max(largest, (note[i] - note[i - 1]).abs()) }
+  largest
+}
+
+test "a fade takes the tick out of a loop, and doesn't move it to the ending" {
+  expect largest_step(0) > 0.8
+  expect largest_step(500) <= 0.06
+}
+
+// Plays the steps, and leaves out any silence after the note's end.
+fn Voice.play_steps(edit self, steps: [Step]) -> List<F32> {
+  var note = List<F32>()
+  for step in steps {
+    var block = List.filled(step.size, F32.nan())
+    @set_pitch(F64(step.cents) / 100.0)
+    count = @render(edit block)
+    note.extend(block[..count])
+  }
+
+  note
+}
+
+// Plays a note to its end, with a release between two lists of steps.
+fn expect_written_out(samples: [F32], part: Loop, before: [Step], after: [Step]) {
+  var looped = start(samples, 0, part)
+  var note = looped.play_steps(before)
+  looped.release()
+  note.append(looped.play_steps(after))
+  note.append(looped.play_out(37))
+
+  var plain = PlainVoice { samples, loop_start: part.start, loop_end: part.end, fade: part.fade }
+  for step in before { plain.skip(F64(step.cents) / 100.0, step.size) }
+  var straight = start(plain.written_out(), 0)
+  var expected = straight.play_steps(before + after)
+  expected.append(straight.play_out())
+  expect_same_note(note, expected)
+  if part.fade == 0 { expect bits_of(note) == bits_of(expected) }
+}
+
+test "a released note is its laps written out" (shape: Shape, before: Steps, after: Steps) {
+  if shape.sustain() is some(part) { expect_written_out(shape.samples(), part, before, after) }
+}
+
+// The widest filter reads right up to the place where a release can first make a difference.
+test "a note is its laps written out wherever it's released, even with the widest filter" {
+  (attack, looped, fade) = each((0, 1, 0), (3, 7, 2), (40, 33, 33), (5, 1100, 0), (1500, 1400, 300))
+  samples = noise(attack + looped + each(0, 1, 2500), 8)
+  part = Loop { start: attack, end: attack + looped, fade }
+
+  // These are the start, the first rewind, and places where the last lap becomes the next one.
+  turn = (attack + looped - fade - 1024).floor_mod(looped)
+  for near in [1, attack + 1024 + looped, turn + looped, turn + 3 * looped] {
+    for place in near - 1..=near + 1 {
+      before = [Step { cents: 0, size: place % 32 }].list()
+        + List.filled(place / 32, Step { cents: 6000, size: 1 })
+      expect_written_out(samples, part, before, [Step { cents: 5999, size: 3 }])
+    }
+  }
+}
+
+test "a released note is the same in blocks of any one size" {
+  (samples, part) = (noise(2500, 9), Loop { start: 300, end: 700, fade: 120 })
+  (cents, size) = (each(-350, 1234), each(1, 7, 16, 17, 256))
+  var voice = start(samples, cents, part), note = List<F32>()
+  while note.size < 2000 { note.append(voice.next_block(min(size, 2000 - note.size))) }
+  voice.release()
+  note.append(voice.play_out(size))
+  expect bits_of(note) == bits_of(released_note(samples, cents, part, 2000))
+}

@@ -44,12 +44,20 @@ pub spec fn Run.is_in(self, out: [F32], count: Int, filter: Filter) -> Bool {
   every i in 0..count { identical(out[i], @sample_at(filter, @start + i * @speed)) }
 }
 
+// Both give the same samples. Unrolled code is faster, but each copy of it takes nearly 1 MB.
+pub type Code = unrolled | compact
+
 // Call it from a `simd fn`.
-pub inline fn Run.render(self, filter: Filter, edit out: [F32]) {
+pub inline fn Run.render(self, filter: Filter, code: Code, edit out: [F32]) {
   require out.size <= longest_run, @has_room_for(out.size)
   claim never panics
   claim terminates
   claim @is_in(out, out.size, filter)
+
+  if code is :compact {
+    @render_with(filter, filter.groups, edit out)
+    return
+  }
 
   // Each length of filter for up to three octaves gets its own copy of the code, with no loop over
   // the taps in it.

@@ -2,18 +2,18 @@
 
 part of resampler
 
-// Up to the recording's end, a run finds on the tape what the model finds in the sound.
-proof fn tape_gives_sample(played: Recording, index: Size, run: Run, filter: Filter, offset: Int) {
+// Within its stretch, a run finds on the tape what the model finds in the sound.
+proof fn tape_gives_sample(source: Source, index: Size, run: Run, filter: Filter, offset: Int) {
   spec position = index * one_sample + offset
 
-  require offset >= 0, position < played.end * one_sample
-  require identical(run.tape, played.tape.value[index..])
+  require 0 <= offset < (run.tape.size - 2 * margin) * one_sample
+  require source.is_on(run.tape, index)
 
-  claim identical(run.sample_at(filter, offset), sample_of(played.source, filter, position))
+  claim identical(run.sample_at(filter, offset), sample_of(source, filter, position))
 
-  middle = recording.margin + offset / one_sample + 1
+  middle = margin + offset / one_sample + 1
   half = filter.taps() / 2
-  input = input_around(played.source, position / one_sample, filter.taps())
+  input = input_around(source, position / one_sample, filter.taps())
   prove identical(run.tape[middle - half..middle + half], input)
 }
 
@@ -47,18 +47,20 @@ proof fn rewind_is_seamless(played: Recording, filter: Filter, position: Int, ah
 proof fn note_goes_on(earlier: Voice, later: Voice, count: Int, ahead: Int) {
   spec position = earlier.position() + count * earlier.speed
 
-  require count >= 0, ahead >= 0, later.position() == earlier.recording.rewound(position)
+  require count >= 0, ahead >= 0, later.position() == earlier.position_after(count)
   require identical(later.recording, earlier.recording)
-  require later.speed == earlier.speed, later.band == earlier.band
+  require later.speed == earlier.speed, later.band == earlier.band, later.exit == earlier.exit
 
   claim identical(later.sample(ahead), earlier.sample(count + ahead))
 
-  rewind_is_seamless(earlier.recording, filters[earlier.band], position, ahead * earlier.speed)
+  if earlier.is_looping() {
+    rewind_is_seamless(earlier.recording, filters[earlier.band], position, ahead * earlier.speed)
+  }
 }
 
 proof fn note_stays_silent(voice: Voice, length: Int, ahead: Int) {
-  require voice.recording.rewind == 0, 0 <= length <= ahead
-  require voice.position() + length * voice.speed >= voice.recording.end * one_sample
+  require not voice.is_looping(), 0 <= length <= ahead
+  require voice.position() + length * voice.speed >= voice.end() * one_sample
   claim identical(voice.sample(ahead), 0.0)
 
   mul_monotonic(length, ahead, voice.speed)
