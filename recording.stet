@@ -256,7 +256,16 @@ internal fn Recording.looped_stretch(self, time: Size) -> [F32] {
   require @rewind > 0
   claim result.size > 2 * margin and @source.is_on(result, time)
 
-  @held_stretch(if time < @end { time } else { @end - @rewind + (time - @end) % @rewind })
+  if time < @end { return @held_stretch(time) }
+  index = @end - @rewind + (time - @end) % @rewind
+  stretch = @held_stretch(index)
+  prove every at in 0..stretch.size {
+    identical(stretch[at], @source.sound_at(time + at - margin))
+  } by {
+    rewinds_change_nothing(self, index + at - margin, (time - @end) / @rewind + 1)
+  }
+
+  stretch
 }
 
 // The stretch from so many samples into the ending, to the end of the note.
@@ -317,6 +326,16 @@ internal proof fn sound_repeats(source: Source, part: Loop, time: Int, later: In
   length = part.end - part.start
   into = time - part.start
   division_is_unique(into + later, length, into / length + later / length, into % length)
+}
+
+proof fn rewinds_change_nothing(recording: Recording, time: Int, rewinds: Int) {
+  spec later = rewinds * recording.rewind
+
+  require recording.rewind > 0, rewinds >= 0, time >= recording.end - recording.rewind - margin
+
+  claim identical(recording.source.sound_at(time + later), recording.source.sound_at(time))
+
+  if recording.source.sustain is some(part) { sound_repeats(recording.source, part, time, later) }
 }
 
 // A voice gets to the same place whether it's rewound on the way or only at the end.
