@@ -1,6 +1,8 @@
-// A rule that takes several calls to state. Nothing runs this, and it's here for its claim.
+// Rules that take several calls to state. Nothing runs these, and they're here for their claims.
 
-import ./resampler { Voice }
+import ./recording { margin }
+import ./resampler { Voice, bend_twins, render_twins, same_lap_is_last }
+import ./speed { one_sample }
 
 // Renders `size` samples of a note all at once, and again in these blocks and one more for any that
 // are left.
@@ -23,4 +25,53 @@ pub fn blocks_make_no_difference(voice: Voice, size: Size, blocks: [Size]) -> Pr
 
   _ = in_blocks.render(edit joined[done..])
   proof_only(identical(joined, whole))
+}
+
+// A voice is bent to a pitch, unless that's refused, and then renders a block.
+pub data Step { semitones: F64, size: Size }
+
+// Plays a new note with a release between two lists of steps, and beside it a new note with no loop
+// that has the laps written out as far as `exit`. If that's the exit for the place of the release,
+// then every block is the same, and the two finish together.
+pub fn release_is_written_out(
+  edit voice: Voice,
+  edit twin: Voice,
+  exit: Size,
+  before: [Step],
+  after: [Step],
+) -> ProofOnly<Bool> {
+  proved require voice.is_looping() and voice.has_twin(twin, exit)
+  proved require voice.position() == 0 and twin.position() == 0
+  claim result
+
+  spec source = voice.source()
+  spec var is_same = true
+  for step in before {
+    invariant voice.has_twin(twin, exit) and identical(voice.source(), source)
+    invariant if twin.position() < (exit - margin) * one_sample {
+      is_same and voice.is_held_with(twin)
+    }
+
+    bend_twins(edit voice, edit twin, step.semitones)
+    is_same_block = render_twins(edit voice, edit twin, exit, step.size)
+    spec is_same = is_same and is_same_block
+  }
+
+  spec is_right_exit = source.is_exit_for(twin.position(), exit)
+  spec held = voice
+  voice.release()
+  prove if is_right_exit { voice.is_leaving_with(twin, exit) } by {
+    same_lap_is_last(held, voice, twin, exit)
+  }
+
+  for step in after {
+    invariant voice.has_twin(twin, exit)
+    invariant if is_right_exit { is_same and voice.is_leaving_with(twin, exit) }
+
+    bend_twins(edit voice, edit twin, step.semitones)
+    is_same_block = render_twins(edit voice, edit twin, exit, step.size)
+    spec is_same = is_same and is_same_block
+  }
+
+  proof_only(is_same or not is_right_exit)
 }

@@ -140,7 +140,7 @@ pub type Recording {
 
   // A rewind is a whole number of laps, and lands at least a margin into the loop.
   claim if @source.sustain is some(part) {
-    part.start < part.end
+    part.fits_in(@source.samples.size)
       and @rewind > 0
       and @rewind % (part.end - part.start) == 0
       and @end - @rewind >= part.start + margin

@@ -5,7 +5,7 @@ pub module
 
 must only panic explicitly
 
-part proofs/resampler
+part proofs/release, proofs/resampler
 
 import hint
 import ./filter { Band, Filter, band_after_bend, band_for, filters, is_band_for }
@@ -53,6 +53,15 @@ internal spec fn Voice.source(self) -> Source {
 }
 
 internal spec fn Voice.is_looping(self) -> Bool { @source().sustain is not none }
+
+// Whether another voice is at the same pitch, on a recording that has this one's laps written out.
+internal spec fn Voice.has_twin(self, twin: Voice, exit: Int) -> Bool {
+  identical(twin.recording.source, @recording.source.written_out(exit))
+    and twin.recording.sample_rate == @recording.sample_rate
+    and twin.output_rate == @output_rate
+    and twin.speed == @speed
+    and twin.band == @band
+}
 
 // Where the note will be after so many samples, unless it's bent or released first.
 spec fn Voice.position_after(self, count: Int) -> Int {
