@@ -75,3 +75,27 @@ pub fn release_is_written_out(
 
   proof_only(is_same or not is_right_exit)
 }
+
+// However it's bent, a released note has finished by the time that the lowest pitch would take for
+// the whole recording and 1,024 samples more.
+pub fn released_note_finishes(edit voice: Voice, steps: [Step]) -> ProofOnly<Bool> {
+  proved require voice.is_looping()
+  claim result
+
+  voice.release()
+  spec released = voice
+  for at, step in steps {
+    invariant identical(voice.source(), released.source())
+    invariant voice.is_finished()
+      or voice.position()
+        >= released.position() + steps[..at].sum(done => done.size) * (one_sample / 32)
+
+    voice.set_pitch(step.semitones) catch _ {}
+    var block = List.filled(step.size, F32(0))
+    _ = voice.render(edit block)
+  }
+
+  proof_only(
+    voice.is_finished() or steps.sum(done => done.size) < 32 * (released.recorded_size() + 1024)
+  )
+}

@@ -54,6 +54,8 @@ internal spec fn Voice.source(self) -> Source {
 
 internal spec fn Voice.is_looping(self) -> Bool { @source().sustain is not none }
 
+internal spec fn Voice.recorded_size(self) -> Int { @recording.source.samples.size }
+
 // Whether another voice is at the same pitch, on a recording that has this one's laps written out.
 internal spec fn Voice.has_twin(self, twin: Voice, exit: Int) -> Bool {
   identical(twin.recording.source, @recording.source.written_out(exit))
@@ -140,6 +142,11 @@ pub fn Voice.release(edit self) {
     @exit is some(exit) and @recording.source.is_exit_for(@position(), exit)
   } else {
     identical(self, old self)
+  }
+
+  // A release doesn't cut a note off, and doesn't leave it ringing for long.
+  claim if (old self).is_looping() {
+    1024 < @source().samples.size - @index <= @recorded_size() + 1024
   }
 
   if @recording.rewind > 0 and @exit is none { @exit = @recording.exit_after(@index) }
