@@ -1,4 +1,4 @@
-// Times uses that bench/piece.stet has none of: tiny blocks, tiny loops and tiny recordings.
+// Times uses that bench/piece.stet has none of: tiny blocks, loops and recordings, and releases.
 
 import random
 import resampler { Loop, Recording, Voice }
@@ -16,6 +16,28 @@ fn time_voice(name: Str, recording: Recording, semitones: F64, block_size: Size)
   }
 
   report("{name}, at {semitones} semitones", Clock.monotonic() - start, size, checksum)
+}
+
+// Each note is played out within 1,024 samples of where it leaves its loop, where blocks cost most.
+fn time_releases(samples: [F32], block_size: Size) {
+  recording = Recording.new(samples[..2048], rate, Loop { start: 0, end: 1025 })
+  var block = List.filled(block_size, F32(0)), checksum = 0.0, count = 0
+  start = Clock.monotonic()
+  while count < size / 10 {
+    var voice = Voice.new(recording, -5.3, rate)
+    voice.release()
+    while not voice.is_finished() {
+      count += voice.render(edit block)
+      checksum += block[0]
+    }
+  }
+
+  report(
+    "Samples leaving a loop, in blocks of {block_size}",
+    Clock.monotonic() - start,
+    count,
+    checksum,
+  )
 }
 
 // Loads a recording of three samples, and plays it to its end.
@@ -50,5 +72,6 @@ fn main() {
     time_voice("Samples from a loop of 33", short, semitones, 128)
   }
 
+  for block_size in [1, 16, 128] { time_releases(noise, block_size) }
   time_blips()
 }
