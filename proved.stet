@@ -47,7 +47,6 @@ pub fn release_is_written_out(
   spec source = voice.source()
   spec var is_same = true
   for step in before {
-    invariant voice.has_twin(twin, exit) and identical(voice.source(), source)
     invariant if twin.position() < (exit - margin) * one_sample {
       is_same and voice.is_held_with(twin)
     }
@@ -65,7 +64,6 @@ pub fn release_is_written_out(
   }
 
   for step in after {
-    invariant voice.has_twin(twin, exit)
     invariant if is_right_exit { is_same and voice.is_leaving_with(twin, exit) }
 
     bend_twins(edit voice, edit twin, step.semitones)
@@ -85,7 +83,6 @@ pub fn released_note_finishes(edit voice: Voice, steps: [Step]) -> ProofOnly<Boo
   voice.release()
   spec released = voice
   for at, step in steps {
-    invariant identical(voice.source(), released.source())
     invariant voice.is_finished()
       or voice.position()
         >= released.position() + steps[..at].sum(done => done.size) * (one_sample / 32)

@@ -53,9 +53,6 @@ internal proof fn same_lap_is_last(held: Voice, released: Voice, twin: Voice, ex
     past_end = twin.position() - played.end * one_sample
     rewinds = if past_end < 0 { 0 } else { past_end / (played.rewind * one_sample) + 1 }
     skipped = rewinds * played.rewind
-    prove twin.position() == held.position() + skipped * one_sample
-    prove skipped % played.lap == 0
-    prove skipped == 0 or held.index >= part.start + margin
     exits_are_as_far_apart(source, part, held.position(), own_exit, skipped, exit)
   }
 }
@@ -143,7 +140,6 @@ internal fn render_twins(
   spec is_held =
     (old voice).is_held_with(old twin) and twin.position() < (exit - margin) * one_sample
   spec is_leaving = (old voice).is_leaving_with(old twin, exit)
-  prove if is_held { count == size and twin_count == size }
   proof recording.rewinds_add_up(voice.recording, (old twin).position(), size * voice.speed)
   prove if is_leaving { count == twin_count } by {
     if count < twin_count { mul_monotonic(count, twin_count - 1, voice.speed) }
@@ -153,7 +149,6 @@ internal fn render_twins(
   prove every i in 0..size {
     if is_held or is_leaving { identical(block[i], twin_block[i]) }
   } by {
-    mul_monotonic(i, size, voice.speed)
     if is_held { held_twins_agree(old voice, old twin, exit, i) }
     if is_leaving { released_twins_agree(old voice, old twin, exit, i) }
   }
@@ -174,12 +169,5 @@ internal fn bend_twins(edit voice: Voice, edit twin: Voice, semitones: F64) {
 
   voice.set_pitch(semitones) catch _ {}
   twin.set_pitch(semitones) catch _ {}
-  prove F64(voice.speed) == F64(twin.speed)
-  proof speeds_are_exact(voice.speed, twin.speed)
   proof filter.one_band_per_speed(voice.band, twin.band, voice.speed)
-}
-
-proof fn speeds_are_exact(a: Speed, b: Speed) {
-  require F64(a) == F64(b)
-  claim a == b
 }
