@@ -13,7 +13,7 @@ fn main() {
   // A second of 440 Hz, whose middle repeats. The loop's ends don't meet, so it has a fade of 500
   // samples. Leave the Loop out to play the recording just once.
   samples = List.filled_by(44_100, i => F32((tau * 440.0 * F64(i) / 44_100.0).sin()))
-  recording = Recording.new(samples, 44_100, Loop { start: 10_000, end: 30_000, fade: 500 })
+  recording = Recording.new(samples, 44_100, Loop { start: 10_000, end: 30_050, fade: 500 })
 
   // Seven semitones up, for an output at 48 kHz.
   var voice = Voice.new(recording, 7.0, 48_000)
@@ -49,7 +49,7 @@ Envelopes, panning and mixing are yours to add, as demo/main.stet does. For a st
 
 **The release.** A released note plays a last lap with no fade, and goes on into the samples after the loop. The last lap is the first whose fade would begin more than 1,024 of the recording's samples after the note's place. With no fade, count to the lap's end. You can still bend the note, which doesn't change the last lap.
 
-**How long it takes to leave the loop.** A note that's in its loop is past the loop's end within 1,024 samples, plus the loop's length, plus the fade. One that's still in its attack takes that long, or until the end of its first lap if that's later. Those are the recording's samples, so the time doubles with each octave down. In the example, it's up to 21,524 samples, which is 0.49 s at the recording's pitch and 16 s five octaves below it. For a quicker release, use a shorter loop, or an envelope of your own.
+**How long it takes to leave the loop.** A note that's in its loop is past the loop's end within 1,024 samples, plus the loop's length, plus the fade. One that's still in its attack takes that long, or until the end of its first lap if that's later. Those are the recording's samples, so the time doubles with each octave down. In the example, it's up to 21,574 samples, which is 0.49 s at the recording's pitch and 16 s five octaves below it. For a quicker release, use a shorter loop, or an envelope of your own.
 
 ## The demo
 It synthesizes one plucked note, and plays a minute of Bach's Prelude in C on sixteen voices, in a tuning that puts most notes between keys.
