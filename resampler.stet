@@ -100,7 +100,7 @@ pub fn Voice.new(take recording: Recording, semitones: F64, output_rate: SampleR
   }
 
   claim if succeeds {
-    result.position() == 0 and identical(result.recording, old recording)
+    result.position() == 0 and result.exit is none and identical(result.recording, old recording)
   }
 
   speed = speed.of_pitch(semitones, recording.sample_rate, output_rate)
