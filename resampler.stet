@@ -7,7 +7,6 @@ must only panic explicitly
 
 part proofs/release, proofs/resampler
 
-import hint
 import ./filter { Band, Filter, band_after_bend, band_for, filters, is_band_for }
 import ./model { input_around, sample_of }
 import ./recording { Source, margin }
@@ -246,13 +245,12 @@ spec fn Voice.can_play(self, stretch: [F32]) -> Bool {
   0 < stretch.size - 2 * margin <= @end() - @index and @source().is_on(stretch, @index)
 }
 
-// This is kept out of line, so that other notes don't pay for its 16 KB of stack.
+// This isn't `inline`, so that other notes don't pay for its 16 KB of stack.
 simd fn Voice.render_near_exit(self, exit: Size, edit out: [F32]) -> Length {
   require 0 < out.size <= longest_run
   proved require @exit == exit, exit - margin <= @index < exit + margin, @index < @end()
   claim @has_rendered(out, result)
 
-  hint.no_inline()
   var spliced = [F32(0); 4 * margin]
   @recording.splice(exit, edit spliced)
   stretch = spliced[@index - (exit - margin)..].first_items(@end() - @index + 2 * margin)
