@@ -19,6 +19,9 @@ pub type SampleRate = speed.SampleRate
 pub type BadRecording = recording.BadRecording
 pub type PitchOutOfRange = speed.PitchOutOfRange
 
+// How many samples a run rendered. This shows an importer's build that `render` makes progress.
+type Rendered = Int where 1 <= it <= longest_run
+
 // One note that's being played. Its next sample is taken from `fraction` past position `index` of
 // the recording.
 //
@@ -246,7 +249,7 @@ spec fn Voice.can_play(self, stretch: [F32]) -> Bool {
 }
 
 // This isn't `inline`, so that other notes don't pay for its 16 KB of stack.
-simd fn Voice.render_near_exit(self, exit: Size, edit out: [F32]) -> Length {
+simd fn Voice.render_near_exit(self, exit: Size, edit out: [F32]) -> Rendered {
   require 0 < out.size <= longest_run
   proved require @exit == exit, exit - margin <= @index < exit + margin, @index < @end()
   claim @has_rendered(out, result)
@@ -258,7 +261,7 @@ simd fn Voice.render_near_exit(self, exit: Size, edit out: [F32]) -> Length {
 }
 
 // Renders as many of the next samples as the stretch has and `out` can hold, and counts them.
-inline fn Voice.render_run(self, stretch: [F32], code: Code, edit out: [F32]) -> Length {
+inline fn Voice.render_run(self, stretch: [F32], code: Code, edit out: [F32]) -> Rendered {
   require 0 < out.size <= longest_run, stretch.size > 2 * margin
   proved require @can_play(stretch)
   claim @has_rendered(out, result)
