@@ -279,10 +279,14 @@ internal fn Recording.ending_stretch(self, into: Size) -> [F32] {
 // laps and the ending. It can't be kept on the tape, because around a short loop the filter may
 // reach the attack too, and how far back that is depends on the release.
 internal fn Recording.splice(self, exit: Size, edit stretch: [F32]) {
-  require @rewind > 0, exit >= margin, stretch.size == 4 * margin
+  require @rewind > 0, stretch.size == 4 * margin
   claim @source.written_out(exit).is_on(stretch, exit - margin)
 
-  stretch[..2 * margin].copy_from(@looped_stretch(exit - margin)[..2 * margin])
+  // An exit that's near the recording's start needs more silence before it than the tape has.
+  silence = max(margin - exit, 0)
+  laps = @looped_stretch(exit - margin + silence)
+  stretch[..silence].fill(0.0)
+  stretch[silence..2 * margin].copy_from(laps[..2 * margin - silence])
   stretch[2 * margin..].copy_from(@tape.value[@end + 2 * margin..@end + 4 * margin])
 }
 

@@ -46,3 +46,13 @@ test "a blend that's far too quiet to hear is kept as silence" {
   recording = Recording.new([-2e-20, 3e-20], 48_000, Loop { start: 1, end: 2, fade: 1 })
   expect recording.tape.value[margin..margin + 3] == [-2e-20, 0.0, 0.0]
 }
+
+test "a splice at the first lap's fade is the recording as it was, however early that comes" {
+  exit = each(2, 1023, 1024, 1025, 3000)
+  samples = List.filled_by(exit + 10, i => F32(i + 1))
+  recording = Recording.new(samples, 48_000, Loop { start: exit - 1, end: exit + 1, fade: 1 })
+  var stretch = [F32.nan(); 4 * margin]
+  recording.splice(exit, edit stretch)
+  silence = List.filled(2 * margin, F32(0))
+  expect stretch[..] == (silence + samples + silence)[exit..exit + 4 * margin]
+}
