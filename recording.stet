@@ -43,6 +43,14 @@ BadRecording is Shown {
   }
 }
 
+pub data OffsetOutOfRange { offset: Int, recording_size: Size }
+
+OffsetOutOfRange is Shown {
+  fn text(self) -> Text {
+    "an offset of {@offset} isn't from 0 to the recording's size, which is {@recording_size}"
+  }
+}
+
 // What a Recording was made from. Only claims use it, to say what a note should sound like.
 internal spec data Source { samples: List<F32>, sustain: Loop? }
 
@@ -138,12 +146,12 @@ pub type Recording {
   // With no loop, a note ends where its samples do.
   claim if @source.sustain is none { @rewind == 0 and @end == @source.samples.size }
 
-  // A rewind is a whole number of laps, and lands at least a margin into the loop.
+  // A rewind is a whole number of laps, and lands a margin into the loop.
   claim if @source.sustain is some(part) {
     part.fits_in(@source.samples.size)
       and @rewind > 0
       and @rewind % (part.end - part.start) == 0
-      and @end - @rewind >= part.start + margin
+      and @end - @rewind == part.start + margin
   }
 
   // The ending takes over from a lap where its fade would begin.
@@ -232,6 +240,17 @@ pub fn Recording.new(samples: [F32], sample_rate: SampleRate, sustain: Loop? = n
     ending_size: ending.size,
     source: proof_only(source),
   }
+}
+
+// How many samples it was made from.
+internal fn Recording.size(self) -> Size {
+  if @rewind == 0 { @end } else { @fade_start + @ending_size }
+}
+
+// A note that starts at or past the loop's end has already left the loop, on its first lap.
+internal fn Recording.exit_before(self, offset: Size) -> Size? {
+  loop_start = @end - @rewind - margin
+  if @rewind > 0 and offset >= loop_start + @lap { @fade_start } else { none }
 }
 
 // Where a note that's released at `index` leaves the loop. No filter has read that far yet.

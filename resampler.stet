@@ -18,6 +18,7 @@ pub type Loop = recording.Loop
 pub type SampleRate = speed.SampleRate
 pub type BadRecording = recording.BadRecording
 pub type PitchOutOfRange = speed.PitchOutOfRange
+pub type OffsetOutOfRange = recording.OffsetOutOfRange
 
 // How many samples a run rendered. This shows an importer's build that `render` makes progress.
 type Rendered = Int where 1 <= it <= longest_run
@@ -27,7 +28,7 @@ type Rendered = Int where 1 <= it <= longest_run
 //
 // A release gives it an `exit`, which is the index at which it leaves the loop for the recording's
 // ending. From the release on, it isn't rewound, so its index counts through the laps that are
-// left.
+// left. A note that starts past its loop has an exit from the start, and so counts as released.
 pub type Voice {
   recording: Recording,
   output_rate: SampleRate,
@@ -44,7 +45,8 @@ pub type Voice {
   claim @recording.rewind == 0 or @exit is not none or @index < @recording.end
 
   claim if @exit is some(exit) {
-    @recording.rewind > 0 and margin < exit <= 2 * @recording.end + margin
+    @recording.rewind > 0
+      and (margin < exit <= 2 * @recording.end + margin or exit == @recording.fade_start)
   }
 
 internal spec fn Voice.position(self) -> Int { @index * one_sample + @fraction }
@@ -109,6 +111,22 @@ pub fn Voice.new(take recording: Recording, semitones: F64, output_rate: SampleR
   Voice { recording, output_rate, speed, band: band_for(speed), index: 0, fraction: 0 }
 }
 
+// Starts a note as `new` does, but `offset` of the recording's own samples into it. From the loop's
+// end on, there's no loop left to hold, so the note plays the rest of the recording and finishes.
+//
+// This isn't an option of `new`, whose callers would then have another failure to handle.
+pub fn Voice.new_at(
+  take recording: Recording,
+  semitones: F64,
+  output_rate: SampleRate,
+  offset: Int,
+) -> Voice fails PitchOutOfRange | OffsetOutOfRange {
+  recording_size = recording.size()
+  if not (0 <= offset <= recording_size) { fail OffsetOutOfRange { offset, recording_size } }
+  exit = recording.exit_before(offset)
+  Voice { ..Voice.new(recording, semitones, output_rate), index: offset, exit }
+}
+
 // Bends the note to a new pitch, which is counted from the recording's as it is for `new`. The note
 // goes on from where it is. If the pitch is refused, it keeps the old one.
 pub fn Voice.set_pitch(edit self, semitones: F64) fails PitchOutOfRange {
@@ -154,7 +172,7 @@ pub fn Voice.release(edit self) {
   if @recording.rewind > 0 and @exit is none { @exit = @recording.exit_after(@index) }
 }
 
-// Whether the note has passed the end of its recording. One with a loop has to be released first.
+// Whether the note has passed the end of its recording. One that's held on a loop never has.
 pub fn Voice.is_finished(self) -> Bool {
   claim result == (not @is_looping() and @position() >= @source().samples.size * one_sample)
 

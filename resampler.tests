@@ -492,3 +492,116 @@ test "a released note is the same in blocks of any one size" {
   note.append(voice.play_out(size))
   expect bits_of(note) == bits_of(released_note(samples, cents, part, 2000))
 }
+
+fn start_at(samples: [F32], cents: Cents, offset: Int, sustain: Loop? = none) -> Voice {
+  Voice.new_at(Recording.new(samples, rate, sustain), F64(cents) / 100.0, rate, offset)
+}
+
+fn note_from(samples: [F32], cents: Cents, offset: Int, sustain: Loop? = none) -> List<F32> {
+  var voice = start_at(samples, cents, offset, sustain)
+  voice.play_out()
+}
+
+test "a note with an offset is the last part of the note with none" {
+  (cents, length) = each((0, 7500), (1200, 3750), (-1200, 15_000))
+  note = note_from(long_noise(), cents, 2500)
+  expect note.size == length
+  expect bits_of(note) == bits_of(whole_note(long_noise(), cents).last_items(length))
+}
+
+test "an offset counts the recording's own samples, whatever the pitch and the rates" {
+  (recording_rate, semitones, offset, length) =
+    each((rate, 12.0, 2501, 3750), (rate, 60.0, 2501, 235), (96_000, 0.0, 2500, 3750))
+  var voice = Voice.new_at(Recording.new(long_noise(), recording_rate), semitones, rate, offset)
+  expect voice.play_out().size == length
+}
+
+test "a note's filter reads what comes before its offset" {
+  var voice = start_at(List.filled(10_000, F32(0.5)), each(-6000, 0, 730, 6000), 5000)
+  expect voice.next_block(1)[0].is_near(0.5, 0.0001)
+}
+
+// A filter passes a ramp as it is, so the first sample says where the note is.
+test "a note starts at exactly its offset, with every filter" {
+  ramp = List.filled_by(2100, i => F32(i - 1051))
+  var voice = start_at(ramp, 100 * each(-1..=60) - 37, 1051)
+  expect voice.next_block(1)[0].is_near(0.0, 0.01)
+}
+
+const faded_loop = Loop { ..long_loop, fade: 500 }
+
+test "an offset can be anywhere up to the recording's size" {
+  sustain: Loop? = each(none, faded_loop)
+  expect note_from(long_noise(), 0, 9999, sustain).size == 1
+  expect start_at(long_noise(), 0, 10_000, sustain).is_finished()
+  expect start_at([], 0, 0).is_finished()
+}
+
+test "an offset outside the recording is refused, and is blamed" {
+  sustain: Loop? = each(none, faded_loop)
+  offset = each(10_001, -1, Int.min_value(), Int.max_value())
+  refusal = OffsetOutOfRange { offset, recording_size: 10_000 }
+  _ = start_at(long_noise(), 0, offset, sustain) catch OffsetOutOfRange(found) {
+    expect found == refusal
+    expect "{found}" == "an offset of {offset} isn't from 0 to the recording's size, which is 10000"
+    return
+  }
+
+  panic("the offset was accepted")
+}
+
+test "a note with a good offset and a bad pitch is refused for its pitch" {
+  recording = Recording.new(long_noise(), rate)
+  expect Voice.new_at(recording, 61.0, rate, 100) fails PitchOutOfRange { .. }
+  expect Voice.new_at(recording, 61.0, rate, -1) fails OffsetOutOfRange { .. }
+}
+
+test "an offset of 0 gives the note with no offset" (shape: Shape, cents: Cents) {
+  var voice = start_at(shape.samples(), cents, 0, shape.sustain())
+  var usual = start(shape.samples(), cents, shape.sustain())
+  expect bits_of(voice.next_block(300)) == bits_of(usual.next_block(300))
+}
+
+test "a note that starts in its loop is released as one that has played up to there" {
+  (offset, after, length) = each((3000, 1475, 7000), (3000, 1476, 11_000), (5750, 0, 8250))
+  var voice = start_at(long_noise(), 0, offset, faded_loop)
+  var note = voice.next_block(after)
+  voice.release()
+  note.append(voice.play_out())
+  expect note.size == length
+  from_start = released_note(long_noise(), 0, faded_loop, offset + after)
+  expect bits_of(note) == bits_of(from_start.last_items(length))
+}
+
+test "a note that starts on its loop's last sample is held" {
+  var voice = start_at(long_noise(), 0, 5999, faded_loop)
+  var from_start = start(long_noise(), 0, faded_loop)
+  expect bits_of(voice.next_block(10_000)) == bits_of(from_start.next_block(15_999)[5999..])
+  expect not voice.is_finished()
+}
+
+// The filter has to find the loop once and with no fade, however short it is and however early.
+test "a note that starts past its loop is the same as with no loop, released or not" {
+  (attack, looped, fade) =
+    each((0, 1, 0), (3, 7, 2), (1000, 30, 6), (5, 1100, 0), (1500, 1400, 300))
+  part = Loop { start: attack, end: attack + looped, fade }
+  samples = noise(part.end + 1200, 8)
+  (offset, cents) = (part.end + each(0, 1, 1023, 1024, 1199), each(-50, 5999))
+  var voice = start_at(samples, cents, offset, part), released = copy voice
+  released.release()
+  expected = bits_of(note_from(samples, cents, offset))
+  expect bits_of(voice.play_out(37)) == expected
+  expect bits_of(released.play_out()) == expected
+}
+
+test "a note that starts at the end of a loop with nothing after it is finished" {
+  expect start_at(long_noise()[..6000], 0, 6000, faded_loop).is_finished()
+}
+
+test "voices on several cores can start at different offsets in one recording" {
+  (samples, part) = (noise(400, 4), Loop { start: 100, end: 300, fade: 50 })
+  recording = Recording.new(samples, rate, part)
+  offsets = List.filled_by(16, i => 25 * i)
+  expect parallel.map(offsets, offset => first_block(Voice.new_at(recording, 3.5, rate, offset)))
+    == offsets.map(offset => first_block(start_at(samples, 350, offset, part)))
+}
