@@ -14,6 +14,12 @@ pub data PlainVoice {
   position: Int = 0,
 }
 
+// Past the loop, a note has only the rest of the recording to play.
+pub fn PlainVoice.start_at(edit self, offset: Size) {
+  @position = offset << 32
+  if offset >= @loop_end { @loop_end = @loop_start }
+}
+
 // The next samples, at so many semitones above the recording.
 pub fn PlainVoice.play(edit self, semitones: F64, size: Size) -> List<F64> {
   var out = List<F64>()

@@ -218,7 +218,10 @@ fn expect_near(block: [F32], expected: [F64]) {
 }
 
 fn expect_plain_output(shape: Shape, steps: [Step]) {
-  var voice = start(shape.samples(), 0, shape.sustain()), plain = shape.plain_voice()
+  expect_same_steps(start(shape.samples(), 0, shape.sustain()), shape.plain_voice(), steps)
+}
+
+fn expect_same_steps(take voice: Voice, take plain: PlainVoice, steps: [Step]) {
   for step in steps {
     semitones = F64(step.cents) / 100.0
     voice.set_pitch(semitones)
@@ -604,4 +607,34 @@ test "voices on several cores can start at different offsets in one recording" {
   offsets = List.filled_by(16, i => 25 * i)
   expect parallel.map(offsets, offset => first_block(Voice.new_at(recording, 3.5, rate, offset)))
     == offsets.map(offset => first_block(start_at(samples, 350, offset, part)))
+}
+
+test "a note with an offset agrees with the plain version" (
+  shape: Shape,
+  at: Percent,
+  steps: Steps,
+) {
+  offset = shape.samples().size * at / 100
+  var plain = shape.plain_voice()
+  plain.start_at(offset)
+  expect_same_steps(start_at(shape.samples(), 0, offset, shape.sustain()), plain, steps)
+}
+
+test "a released note is its laps written out, from every offset" {
+  (samples, part) = (noise(30, 10), Loop { start: 8, end: 20, fade: 5 })
+  offset = each(0..=30)
+  (before, after) = ([Step { cents: 730, size: 9 }], [Step { cents: 5999, size: 3 }])
+  var voice = start_at(samples, 0, offset, part)
+  var note = voice.play_steps(before)
+  voice.release()
+  note.append(voice.play_steps(after))
+  note.append(voice.play_out())
+
+  var plain = PlainVoice { samples, loop_start: part.start, loop_end: part.end, fade: part.fade }
+  plain.start_at(offset)
+  plain.skip(7.3, 9)
+  var straight = start_at(plain.written_out(), 0, offset)
+  var expected = straight.play_steps(before[..] + after)
+  expected.append(straight.play_out())
+  expect_same_note(note, expected)
 }
