@@ -7,6 +7,7 @@ must only panic explicitly
 
 part proofs/release, proofs/resampler
 
+import cost
 import ./filter { Band, Filter, band_after_bend, band_for, filters, is_band_for }
 import ./model { input_around, sample_of }
 import ./recording { Source, margin }
@@ -121,6 +122,37 @@ pub fn Voice.new_at(
   output_rate: SampleRate,
   offset: Int,
 ) -> Voice fails PitchOutOfRange | OffsetOutOfRange {
+  spec source = (old recording).source
+  spec wanted = speed.asked_for(semitones, (old recording).sample_rate, output_rate)
+
+  claim never allocates
+  claim never panics
+
+  // The only loop is the search among 61 filters, so the work doesn't grow with the offset.
+  claim cost.steps() <= 100
+
+  // Any offset in the recording is played, with the pitches and speeds that `new` has.
+  claim if not (0 <= offset <= source.samples.size) {
+    fails OffsetOutOfRange
+  } else if not speed.is_in_range(wanted) {
+    fails PitchOutOfRange
+  } else {
+    succeeds and F64(result.speed) == wanted and result.output_rate == output_rate
+  }
+
+  claim if succeeds {
+    result.position() == offset * one_sample and identical(result.recording, old recording)
+  }
+
+  // Before the loop's end, the note is held. Anywhere else, its sound is just what was recorded.
+  claim if succeeds {
+    if source.sustain is some(part) and offset < part.end {
+      result.exit is none
+    } else {
+      identical(result.source(), Source { ..source, sustain: none })
+    }
+  }
+
   recording_size = recording.size()
   if not (0 <= offset <= recording_size) { fail OffsetOutOfRange { offset, recording_size } }
   exit = recording.exit_before(offset)
