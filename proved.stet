@@ -1,8 +1,8 @@
 // Rules that take several calls to state. Nothing runs these, and they're here for their claims.
 
-import ./recording { margin }
+import ./recording { Recording, margin }
 import ./resampler { Voice, bend_twins, render_twins, same_lap_is_last }
-import ./speed { one_sample }
+import ./speed { SampleRate, one_sample }
 
 // Renders `size` samples of a note all at once, and again in these blocks and one more for any that
 // are left.
@@ -27,12 +27,32 @@ pub fn blocks_make_no_difference(voice: Voice, size: Size, blocks: [Size]) -> Pr
   proof_only(identical(joined, whole))
 }
 
+// Plays a note from its start. If that brings it exactly to `offset`, which is before the end of
+// any loop, then it's the very voice that `new_at` gives. So no bend or release can tell them
+// apart.
+pub fn offset_skips_ahead(
+  recording: Recording,
+  semitones: F64,
+  output_rate: SampleRate,
+  offset: Size,
+  skipped: Size,
+) -> ProofOnly<Bool> {
+  proved require if recording.source.sustain is some(part) { offset < part.end }
+  claim if succeeds { result }
+
+  var from_start = Voice.new(recording, semitones, output_rate)
+  var block = List.filled(skipped, F32(0))
+  _ = from_start.render(edit block)
+  partway = Voice.new_at(recording, semitones, output_rate, offset)
+  proof_only(identical(partway, from_start) or from_start.position() != offset * one_sample)
+}
+
 // A voice is bent to a pitch, unless that's refused, and then renders a block.
 pub data Step { semitones: F64, size: Size }
 
 // Plays a new note with a release between two lists of steps, and beside it a new note with no loop
-// that has the laps written out as far as `exit`. If that's the exit for the place of the release,
-// then every block is the same, and the two finish together.
+// that has the same offset, and the laps written out as far as `exit`. If that's the exit for the
+// place of the release, then every block is the same, and the two finish together.
 pub fn release_is_written_out(
   edit voice: Voice,
   edit twin: Voice,
@@ -41,7 +61,7 @@ pub fn release_is_written_out(
   after: [Step],
 ) -> ProofOnly<Bool> {
   proved require voice.is_looping() and voice.has_twin(twin, exit)
-  proved require voice.position() == 0 and twin.position() == 0
+  proved require voice.position() == twin.position()
   claim result
 
   spec source = voice.source()
