@@ -1,4 +1,5 @@
-// Times uses that bench/piece.stet has none of: tiny blocks, loops and recordings, and releases.
+// Times uses that bench/piece.stet has none of: tiny blocks, loops and recordings, releases and
+// offsets.
 
 import random
 import resampler { Loop, Recording, Voice }
@@ -40,6 +41,19 @@ fn time_releases(samples: [F32], block_size: Size) {
   )
 }
 
+// Starts a note, and renders its first sample.
+fn time_starts(recording: Recording, offset: Int) {
+  var block = [F32(0); 1], checksum = 0.0
+  start = Clock.monotonic()
+  for i in 0..size / 10 {
+    var voice = Voice.new_at(recording, F64(i % 12), rate, offset)
+    _ = voice.render(edit block)
+    checksum += block[0]
+  }
+
+  report("A note started at {offset}", Clock.monotonic() - start, size / 10, checksum)
+}
+
 // Loads a recording of three samples, and plays it to its end.
 fn time_blips() {
   var block = [F32(0); 8], checksum = 0.0
@@ -73,5 +87,6 @@ fn main() {
   }
 
   for block_size in [1, 16, 128] { time_releases(noise, block_size) }
+  for offset in [0, 1, noise.size - 1] { time_starts(long, offset) }
   time_blips()
 }
