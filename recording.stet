@@ -301,11 +301,15 @@ internal fn Recording.splice(self, exit: Size, edit stretch: [F32]) {
   require @rewind > 0, stretch.size == 4 * margin
   claim @source.written_out(exit).is_on(stretch, exit - margin)
 
-  // An exit that's near the recording's start needs more silence before it than the tape has.
-  silence = max(margin - exit, 0)
-  laps = @looped_stretch(exit - margin + silence)
-  stretch[..silence].fill(0.0)
-  stretch[silence..2 * margin].copy_from(laps[..2 * margin - silence])
+  if exit >= margin {
+    stretch[..2 * margin].copy_from(@looped_stretch(exit - margin)[..2 * margin])
+  } else {
+    // This needs more silence before the recording than the tape has. No release comes here, so
+    // those keep a copy of a fixed size.
+    stretch[..margin - exit].fill(0.0)
+    stretch[margin - exit..2 * margin].copy_from(@tape.value[..margin + exit])
+  }
+
   stretch[2 * margin..].copy_from(@tape.value[@end + 2 * margin..@end + 4 * margin])
 }
 
