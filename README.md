@@ -30,6 +30,10 @@ fn main() {
   var rest = 0
   while not voice.is_finished() { rest += voice.render(edit block) }
   Console.print("{rest} more after the release")
+
+  // A legato note leaves out the attack, by starting 4,410 of the recording's samples in.
+  var legato = Voice.new_at(recording, 9.0, 48_000, 4410)
+  _ = legato.render(edit block)
 }
 ```
 
@@ -37,12 +41,23 @@ fn main() {
 |-|-|
 | `Recording.new(samples, sample_rate, sustain)` | Copies one channel of samples. `sustain` is an optional `Loop`. It fails with `BadRecording` if a sample isn't a number from -1e30 to 1e30, the loop is empty or outside the samples, or its fade doesn't fit. |
 | `Voice.new(recording, semitones, output_rate)` | Starts a note. Voices share their recording's samples. It fails with `PitchOutOfRange` if the recording would play more than 32 times faster or slower, counting any difference in sample rates. |
+| `Voice.new_at(recording, semitones, output_rate, offset)` | Starts a note partway into the recording. It fails with `OffsetOutOfRange` if the offset is negative or greater than the recording's size, and otherwise as `Voice.new` does. |
 | `voice.render(edit out)` | Overwrites `out` with the next samples, and returns how many there were. After the note ends, the rest is silence. |
 | `voice.set_pitch(semitones)` | Bends the note from its next sample on. It fails as `Voice.new` does. |
-| `voice.release()` | Lets go of a note, so that it leaves its loop and plays to the recording's end. It can't fail, and does nothing if the note has no loop or has been released already. |
-| `voice.is_finished()` | Says whether the note has ended. One with a loop has to be released first. |
+| `voice.release()` | Lets go of a note, so that it leaves its loop and plays to the recording's end. It can't fail, and does nothing if the note has no loop, started past it or has been released already. |
+| `voice.is_finished()` | Says whether the note has ended. One that's held on a loop has to be released first. |
 
 Envelopes, panning and mixing are yours to add, as demo/main.stet does. For a stereo recording, play a voice for each channel. If voices live in an audio callback, keep a copy of the Recording outside it, since dropping the last one frees its samples.
+
+## Starting partway in
+An offset counts the recording's own samples, whatever the pitch and the sample rates. The note's first sample is centered on that one, and the filter reads what comes before it. There's no fade-in, so add an envelope if the jump from silence would click.
+
+| Where the offset is | What the note does |
+|-|-|
+| In a recording with no loop | It plays the rest, and finishes. |
+| Before the loop's end | It's held on the loop until you release it. If the offset is in the fade, it starts on the blend. |
+| At or past the loop's end | It plays the rest as if there were no loop, and finishes even if you don't release it. |
+| At the recording's size | It's finished from the start. |
 
 ## Holding a note and letting it go
 **The fade.** On each lap that goes back to the loop's start, the loop's last `fade` samples are blended linearly with as many from before its start. It's 0 if you leave it out. A fade that's negative, longer than the loop or longer than what comes before the loop is refused as a `bad_loop`.
@@ -83,20 +98,21 @@ There, the demo plays its 62 seconds in 0.7 s. bench/piece.stet plays three minu
 
 Render blocks of 16 samples or more if you can. A sample that's rendered by itself costs two to four times as much, as bench/odd.stet shows.
 
-While a released note is within 1,024 of the recording's samples of where its last lap's fade would begin, each block takes about 0.3 µs more, and 16 KB more stack.
+While a released note is within 1,024 of the recording's samples of where its last lap's fade would begin, each block takes about 0.3 µs more, and 16 KB more stack. So does a note that started past its loop, while it's that near to where the fade begins.
 
 ## What's proved
 These hold for every recording, pitch and block size.
 
-- **Samples.** Each sample that `render` writes is, bit for bit, what model.stet works out a number at a time. That's the sound around the note's position, times the filter's rows for the two nearest phases, blended by how far the position is between them. The sound is the samples that you gave, with silence before them, and then their loop with its fade, forever, or else silence. For a released note, it's the laps written out and then the ending. Any below 1e-20 in size count as 0. The model adds in the vector code's order, and takes its weights from the same tables, so this proves nothing about rounding or the weights.
+- **Samples.** Each sample that `render` writes is, bit for bit, what model.stet works out a number at a time. That's the sound around the note's position, times the filter's rows for the two nearest phases, blended by how far the position is between them. The sound is the samples that you gave, with silence before them, and then their loop with its fade, forever, or else silence. For a released note, it's the laps written out and then the ending. For one that started at or past its loop's end, it's the samples with no loop or fade. Any below 1e-20 in size count as 0. The model adds in the vector code's order, and takes its weights from the same tables, so this proves nothing about rounding or the weights.
 - **Blocks.** A note is the same, bit for bit, in blocks of any sizes as all at once, before a release and after it (proved.stet).
-- **Release.** `release` picks the last lap as described above, and changes nothing else about the voice. It changes nothing at all if the note has no loop or has been released. With any bends and blocks, a released note is bit for bit, from its first sample to its last, the note from a recording with no loop that has those laps written out, and the two finish together (proved.stet). That's with each fade worked out in double precision, and rounded to an F32.
-- **Place.** A note starts at its first sample, and moves on by exactly its speed for each sample that `render` counts. One that's held on a loop also goes back by whole laps, which changes no sample. A bend leaves the note's place alone.
-- **The end.** A note with no loop is finished exactly when it reaches its recording's end, and `render` counts no sample from there on. It leaves a block short only then, and fills the rest with silence. A note with a loop never finishes while it's held. Once it's released, it ends in the same way, and always does, having played at most the recording's length and 1,024 samples more.
-- **Pitch.** `Voice.new` and `set_pitch` set the speed to `exp2(semitones / 12)` times the recording's rate over the output's, worked out in floats and rounded to 2^-32 of a sample. They refuse a pitch exactly when that isn't a number from 1/32 to 32, and a bend that's refused changes nothing. The proof knows nothing of what `exp2` returns.
+- **Release.** `release` picks the last lap as described above, and changes nothing else about the voice. It changes nothing at all if the note has no loop, started past it or has been released. With any bends and blocks, a released note is bit for bit, from its first sample to its last, the note with the same offset from a recording with no loop that has those laps written out, and the two finish together (proved.stet). That's with each fade worked out in double precision, and rounded to an F32.
+- **Place.** A note starts at exactly its offset, or at the recording's first sample if it has none, and moves on by exactly its speed for each sample that `render` counts. One that's held on a loop also goes back by whole laps, which changes no sample. A bend leaves the note's place alone.
+- **Offsets.** One is refused exactly when it's negative or greater than the recording's size. A note that starts before the end of any loop is the same voice as one with no offset that has played exactly that far at that pitch (proved.stet).
+- **The end.** A note with no loop, or that started at or past its loop's end, is finished exactly when it reaches its recording's end, and `render` counts no sample from there on. It leaves a block short only then, and fills the rest with silence. Any other note never finishes while it's held. Once it's released, it ends in the same way, and always does, having played at most the recording's length and 1,024 samples more.
+- **Pitch.** `Voice.new`, `Voice.new_at` and `set_pitch` set the speed to `exp2(semitones / 12)` times the recording's rate over the output's, worked out in floats and rounded to 2^-32 of a sample. They refuse a pitch exactly when that isn't a number from 1/32 to 32, and a bend that's refused changes nothing. The proof knows nothing of what `exp2` returns.
 - **Filter.** A voice has the filter that's marked for its speed's key, or between keys for the next one up. At or below the recording's speed, it has the filter for that speed. How well each one filters is only measured.
 - **Recordings.** One is refused exactly when it has a bad sample, a bad loop or a fade that doesn't fit. Otherwise it has the sample rate that you gave.
-- **Audio callbacks.** `Voice.new`, `render`, `set_pitch` and `release` never panic, hang or allocate, and the last three never free memory. The part about memory is checked in this package's native build. To have it checked in yours, put `claim never allocates` on your callback.
+- **Audio callbacks.** `Voice.new`, `Voice.new_at`, `render`, `set_pitch` and `release` never panic, hang or allocate, and the last three never free memory. `Voice.new_at` takes at most 100 steps whatever the offset, where a step is about one pass of a loop. The part about memory is checked in this package's native build. To have it checked in yours, put `claim never allocates` on your callback.
 
 None of these relies on a check of the answer at run time.
 
@@ -106,6 +122,6 @@ None of these relies on a check of the answer at run time.
 - A bend across a key changes a tone up to 75% of the limit by less than 0.0001 of its level.
 - No row can raise its input by more than 2.5 times, so the loudest recording doesn't overflow.
 - A pitch's speed is right to 0.0001 cents, at several pairs of sample rates, and a pitch that's infinite or isn't a number is refused.
-- A fade takes the tick out of a sine wave's loop, and a refusal says so when the fade is at fault.
-- Voices on several cores can share a recording, and be released at different times.
-- The optimized build gives the same note in blocks as all at once, and the same released note as its laps written out. The proofs are about the source, so test/built.sh builds and runs the programs in checks/, and test/avx2.sh does so without AVX-512.
+- A fade takes the tick out of a sine wave's loop, and a refusal says so when the fade or the offset is at fault.
+- Voices on several cores can share a recording, start at different offsets, and be released at different times.
+- The optimized build gives the same note in blocks as all at once, the same released note as its laps written out, and the same note from an offset past the loop as from a trimmed copy. The proofs are about the source, so test/built.sh builds and runs the programs in checks/, and test/avx2.sh does so without AVX-512.
