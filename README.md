@@ -98,6 +98,8 @@ There, the demo plays its 62 seconds in 0.7 s. bench/piece.stet plays three minu
 
 Render blocks of 16 samples or more if you can. A sample that's rendered by itself costs two to four times as much, as bench/odd.stet shows.
 
+Starting a note only sets its place, so it takes no longer for a large offset than for a small one. That's measured and not proved. With the note's first sample it takes about 70 ns, as bench/odd.stet shows, and the same 400 million samples in.
+
 While a released note is within 1,024 of the recording's samples of where its last lap's fade would begin, each block takes about 0.3 µs more, and 16 KB more stack. So does a note that started past its loop, while it's that near to where the fade begins.
 
 ## What's proved
@@ -112,7 +114,7 @@ These hold for every recording, pitch and block size.
 - **Pitch.** `Voice.new`, `Voice.new_at` and `set_pitch` set the speed to `exp2(semitones / 12)` times the recording's rate over the output's, worked out in floats and rounded to 2^-32 of a sample. They refuse a pitch exactly when that isn't a number from 1/32 to 32, and a bend that's refused changes nothing. The proof knows nothing of what `exp2` returns.
 - **Filter.** A voice has the filter that's marked for its speed's key, or between keys for the next one up. At or below the recording's speed, it has the filter for that speed. How well each one filters is only measured.
 - **Recordings.** One is refused exactly when it has a bad sample, a bad loop or a fade that doesn't fit. Otherwise it has the sample rate that you gave.
-- **Audio callbacks.** `Voice.new`, `Voice.new_at`, `render`, `set_pitch` and `release` never panic, hang or allocate, and the last three never free memory. `Voice.new_at` takes at most 100 steps whatever the offset, where a step is about one pass of a loop. The part about memory is checked in this package's native build. To have it checked in yours, put `claim never allocates` on your callback.
+- **Audio callbacks.** `Voice.new`, `Voice.new_at`, `render`, `set_pitch` and `release` never panic, hang or allocate, and the last three never free memory. The part about memory is checked in this package's native build. To have it checked in yours, put `claim never allocates` on your callback.
 
 None of these relies on a check of the answer at run time.
 

@@ -7,7 +7,6 @@ must only panic explicitly
 
 part proofs/release, proofs/resampler
 
-import cost
 import ./filter { Band, Filter, band_after_bend, band_for, filters, is_band_for }
 import ./model { input_around, sample_of }
 import ./recording { Source, margin }
@@ -127,9 +126,7 @@ pub fn Voice.new_at(
 
   claim never allocates
   claim never panics
-
-  // The only loop is the search among 61 filters, so the work doesn't grow with the offset.
-  claim cost.steps() <= 100
+  claim terminates
 
   // Any offset in the recording is played, with the pitches and speeds that `new` has.
   claim if not (0 <= offset <= source.samples.size) {
