@@ -103,20 +103,25 @@ Starting a note only sets its place, so it takes no longer for a large offset th
 While a released note is within 1,024 of the recording's samples of where its last lap's fade would begin, each block takes about 0.3 µs more, and 16 KB more stack. So does a note that started past its loop, while it's that near to where the fade begins.
 
 ## What's proved
-These hold for every recording, pitch and block size.
+These hold for every recording, pitch and block size. They don't cover the filters' weights, the size of rounding errors, or what `exp2` returns, so how clean a note is and whether it's in tune are only tested.
 
-- **Samples.** Each sample that `render` writes is, bit for bit, what model.stet works out a number at a time. That's the sound around the note's position, times the filter's rows for the two nearest phases, blended by how far the position is between them. The sound is the samples that you gave, with silence before them, and then their loop with its fade, forever, or else silence. For a released note, it's the laps written out and then the ending. For one that started at or past its loop's end, it's the samples with no loop or fade. Any below 1e-20 in size count as 0. The model adds in the vector code's order, and takes its weights from the same tables, so this proves nothing about rounding or the weights.
+- **Sound.** A note plays the samples that you gave, with silence before and after them. While it's held, it goes round its loop, with the fade. If it started at or past the loop's end, it plays them with no loop or fade. A sample below 1e-20 in size counts as 0.
+- **Samples.** Each sample that `render` writes is that sound around the note's place, put through the note's filter. It's bit for bit what model.stet works out a number at a time, with the same weights and the same order of additions.
 - **Blocks.** A note is the same, bit for bit, in blocks of any sizes as all at once, before a release and after it (proved.stet).
-- **Release.** `release` picks the last lap as described above, and changes nothing else about the voice. It changes nothing at all if the note has no loop, started past it or has been released. With any bends and blocks, a released note is bit for bit, from its first sample to its last, the note with the same offset from a recording with no loop that has those laps written out, and the two finish together (proved.stet). That's with each fade worked out in double precision, and rounded to an F32.
-- **Place.** A note starts at exactly its offset, or at the recording's first sample if it has none, and moves on by exactly its speed for each sample that `render` counts. One that's held on a loop also goes back by whole laps, which changes no sample. A bend leaves the note's place alone.
-- **Offsets.** One is refused exactly when it's negative or greater than the recording's size. A note that starts before the end of any loop is the same voice as one with no offset that has played exactly that far at that pitch (proved.stet).
-- **The end.** A note with no loop, or that started at or past its loop's end, is finished exactly when it reaches its recording's end, and `render` counts no sample from there on. It leaves a block short only then, and fills the rest with silence. Any other note never finishes while it's held. Once it's released, it ends in the same way, and always does, having played at most the recording's length and 1,024 samples more.
-- **Pitch.** `Voice.new`, `Voice.new_at` and `set_pitch` set the speed to `exp2(semitones / 12)` times the recording's rate over the output's, worked out in floats and rounded to 2^-32 of a sample. They refuse a pitch exactly when that isn't a number from 1/32 to 32, and a bend that's refused changes nothing. The proof knows nothing of what `exp2` returns.
-- **Filter.** A voice has the filter that's marked for its speed's key, or between keys for the next one up. At or below the recording's speed, it has the filter for that speed. How well each one filters is only measured.
+- **Release.** `release` picks the last lap as described above, and leaves the note's place and pitch alone. It does nothing if the note has no loop, started past it or has been released.
+- **Released notes.** Write a released note's laps and ending out as a recording with no loop, working out each fade in double precision and rounding it to an F32. With the same offset and bends, that recording gives the same note, bit for bit, and the two finish together (proved.stet).
+- **Place.** A note starts at exactly its offset, or at the recording's first sample if it has none. It moves on by exactly its speed for each sample that it plays, and a bend leaves its place alone.
+- **Offsets.** One is refused exactly when it's negative or greater than the recording's size. Unless a note starts at or past its loop's end, it goes on just like one with no offset that has played exactly that far (proved.stet).
+- **The end.** A note never finishes while it's held on its loop. Any other note finishes exactly when it reaches the recording's end. Only then does `render` leave a block short, and it fills the rest with silence.
+- **After a release.** The note always finishes, however you bend it. What's left to play is at most the recording's length plus 1,024, counted in the recording's samples, so it takes longer at a lower pitch.
+- **Pitch.** `Voice.new`, `Voice.new_at` and `set_pitch` set the speed to `exp2(semitones / 12)` times the recording's rate over the output's, worked out in floats and rounded to 2^-32 of a sample. They refuse a pitch exactly when that isn't a number from 1/32 to 32, and a bend that's refused changes nothing.
+- **Filter.** A note has the filter for its speed's key, or between keys, for the next one up. All speeds at or below the recording's own share one filter.
 - **Recordings.** One is refused exactly when it has a bad sample, a bad loop or a fade that doesn't fit. Otherwise it has the sample rate that you gave.
-- **Audio callbacks.** `Voice.new`, `Voice.new_at`, `render`, `set_pitch` and `release` never panic, hang or allocate, and the last three never free memory. The part about memory is checked in this package's native build. To have it checked in yours, put `claim never allocates` on your callback.
+- **Audio callbacks.** `Voice.new`, `Voice.new_at`, `render`, `set_pitch` and `release` never panic, hang or allocate. The last three never free memory. Dropping a voice, or a start that's refused, frees the recording if that was its last copy.
 
 None of these relies on a check of the answer at run time.
+
+The part about memory is checked in this package's native build. To have your own callback checked, put `claim never allocates` and `claim never panics` on it, and `claim never frees` if it doesn't start or drop voices. A file that says `must not panic` can't be released if it calls `render` or `release`, so use `must only panic explicitly` there.
 
 ## What's only tested
 - Output is within 0.000001 of full scale of a plain version's (plain.tests), which works out each weight for itself and adds in order, in double precision. That's tried with every filter, on noise and on input that makes the sums as large as they get. It isn't a guarantee: input that's crafted to make every addition round the same way reaches 0.00000096, near five octaves up. For a recording that's louder than full scale, the difference grows in proportion.
