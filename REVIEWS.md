@@ -18,3 +18,22 @@ All of it was from a separate project that added the package as README.md says.
 4. **A callback that replaces a voice can't claim `never frees`,** since the old voice may hold the last copy of its Recording. So nothing checks that a user has kept a copy outside the callback, as README.md tells them to.
 5. **A fade dips when its two parts are out of phase.** A sine wave with a period of 100 samples, a loop from 2,000 to 6,050 and a fade of 1,000 falls to 6% of its level in mid-fade. That follows from the linear blend, and README.md doesn't warn of it.
 6. **A note can be a sample longer than the exact sum gives.** A second at 44.1 kHz lasts 48,001 samples at 48 kHz, as NOTES.md says. That matters to someone who joins notes end to end.
+
+## 2027-01-07, at 6c9a397
+**No bug found.** The code is the same as in the review above, so I looked where that one didn't.
+
+### What I tried
+All but the demo was from separate projects that added the package.
+- **Programs from before offsets,** built against a88664d and against this commit. 20,000 random recordings with loops, fades, six rates, bends and releases gave the same bits. With AVX2, a held note takes exactly as many instructions as it did, and notes that are started and released take up to 0.3% more. A callback with claims about memory and panics is still released.
+- **The ticket's six cases.** Each gave the ticket's answer.
+- **Other builds.** On 300 of those recordings, a `--min` build and the development builds for Wasm and JavaScript gave the native build's bits.
+- **A host in C,** as an audio thread would call it, at every key and nine offsets. Starting, bending, releasing, rendering and dropping a voice never called malloc or free, took 22 KB of stack in all, and gave the same bits with the thread set to flush subnormals to zero. The first use of a filter cost a few microseconds.
+- **Large numbers.** With a loop past sample 2^31 of a recording, notes at many offsets and pitches were bit for bit those of a short copy. A note that was held for over 2^32 of the recording's samples ended just as one that was held briefly.
+- **The demo's file:** saved twice, through a link, to standard output, under a name that isn't UTF-8, and to paths that can't be written, which it refuses.
+
+I couldn't run it on arm64, though it builds for Linux there, or on an x86 processor without AVX2.
+
+### For the owner to decide
+1. **As Wasm it's 100 times slower, and README.md doesn't say so.** Sixteen voices, from 3 semitones down to 12 up, play a minute in 0.4 s natively and in 40 s as a Wasm release. So about 24 voices would fill a core. With `--wasm-features fused-mul-add,relaxed-simd` it takes 3 s. As a JavaScript release, even one voice can't keep up, at 33 µs a sample. The spec names no target, so I don't count this as a bug.
+2. **A recording that's within full scale can come out well past it.** A full-scale 441 Hz square wave peaks at 1.10 at its own pitch, and at 1.26 seven semitones down, so a caller with no headroom clips. NOTES.md names overshoot, but README.md doesn't warn of it.
+3. **The top of the audible range is cut at 44.1 kHz, even at the recording's own pitch.** With both rates at 44.1 kHz, a 20 kHz tone is 7.7 dB down at pitch 0, and 22.5 dB down one cent higher. At 19 kHz it's 1.0 dB and 2.3 dB. README.md names the roll-off but not its depth. This is the same step between filters as in point 1 of the review above.
