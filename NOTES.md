@@ -15,6 +15,7 @@
 9. A release affects that voice alone, and changes neither its place nor its pitch.
 10. A note starts at exactly the sample of the recording that I named, at every pitch. An offset is never moved to fit.
 11. Starting a note at an offset is safe in my audio callback: it never crashes, hangs or allocates, and takes no longer for a large offset than for a small one.
+12. A program that says `must not panic` can use every call of the package and still ship.
 
 ## Other rules that a user would notice
 - A note has no delay and no fade-in: its first sample is centered on the recording's sample at its offset, which is 0 unless one is given. The filter reads what comes before that, and silence before the recording.
