@@ -3,6 +3,8 @@
 
 pub module
 
+// A user's build can't count on most claims, so whatever rules out a guard has to be in a type, a
+// `where`, a `require` or a short claim. test/no_panic.sh checks that.
 must not panic
 
 part proofs/release, proofs/resampler
@@ -38,16 +40,15 @@ pub type Voice {
   fraction: Fraction,
   exit: Size? = none,
 }
+  // Only a note with a loop has an exit, and one that's held on its loop never runs out.
+  where if exit is some(place) {
+    recording.rewind > 0
+      and (margin < place <= 2 * recording.end + margin or place == recording.fade_start)
+  } else {
+    recording.rewind == 0 or index < recording.end
+  }
   // It has the filter for its own key, or between keys, for the next one up.
   claim is_band_for(@band, @speed)
-
-  // A note with a loop never runs out while it's held.
-  claim @recording.rewind == 0 or @exit is not none or @index < @recording.end
-
-  claim if @exit is some(exit) {
-    @recording.rewind > 0
-      and (margin < exit <= 2 * @recording.end + margin or exit == @recording.fade_start)
-  }
 
 internal spec fn Voice.position(self) -> Int { @index * one_sample + @fraction }
 
@@ -152,8 +153,9 @@ pub fn Voice.new_at(
 
   recording_size = recording.size()
   if not (0 <= offset <= recording_size) { fail OffsetOutOfRange { offset, recording_size } }
-  exit = recording.exit_before(offset)
-  Voice { ..Voice.new(recording, semitones, output_rate), index: offset, exit }
+  voice = Voice.new(recording, semitones, output_rate)
+  exit = voice.recording.exit_before(offset)
+  Voice { ..voice, index: offset, exit }
 }
 
 // Bends the note to a new pitch, which is counted from the recording's as it is for `new`. The note
@@ -298,7 +300,8 @@ spec fn Voice.can_play(self, stretch: [F32]) -> Bool {
 // This isn't `inline`, so that other notes don't pay for its 16 KB of stack.
 simd fn Voice.render_near_exit(self, exit: Size, edit out: [F32]) -> Rendered {
   require 0 < out.size <= longest_run
-  proved require @exit == exit, exit - margin <= @index < exit + margin, @index < @end()
+  require @exit == exit, exit - margin <= @index < exit + margin, @index < @end()
+  claim result <= out.size  // The next claim says this too, but is too long for a user's build.
   claim @has_rendered(out, result)
 
   var spliced = [F32(0); 4 * margin]
