@@ -102,6 +102,26 @@ Starting a note only sets its place, so it takes no longer for a large offset th
 
 While a released note is within 1,024 of the recording's samples of where its last lap's fade would begin, each block takes about 0.3 µs more, and 16 KB more stack. So does a note that started past its loop, while it's that near to where the fade begins.
 
+## As Wasm or JavaScript
+**For live playing as Wasm, make a release with this option,** whether it's a library, as here, or a program:
+
+    stet release FILE --lib wasm -o DIR --wasm-features fused-mul-add,relaxed-simd
+
+Plain Wasm has no fused multiply-add, so each one is worked out in many steps, and on a slower machine than the one below, sixteen voices fall behind. With the option, the engine has to support relaxed SIMD and to fuse its multiply-adds, which takes a processor that has that instruction. Any other engine refuses the whole module as it's loaded, so if you have to serve those, keep a build without the option to fall back on.
+
+**JavaScript is too slow for live playing.** One voice takes over half of a core.
+
+These are the times that checks/chord.stet takes for ten seconds of sixteen voices, at pitches -3 to 12 in blocks of 128. They're the best of three runs or more on one core of an AMD EPYC, with node as the engine, and other runs took nearly twice as long. Every build gave the same bits.
+
+| Build | Seconds |
+|-|-|
+| Native, with AVX-512 | 0.034 |
+| Native, with AVX2 | 0.049 |
+| Wasm release, with the option | 0.31 |
+| Wasm release, without it | 3.7 |
+| Wasm development build, with the option | 6.5 |
+| JavaScript release | 92 |
+
 ## What's proved
 These hold for every recording, pitch and block size. They don't cover the filters' weights, the size of rounding errors, or what `exp2` returns, so how clean a note is and whether it's in tune are only tested.
 
@@ -134,3 +154,4 @@ The part about memory is checked in this package's native build. To have your ow
 - A fade takes the tick out of a sine wave's loop, and a refusal says so when the fade or the offset is at fault.
 - Voices on several cores can share a recording, start at different offsets, and be released at different times.
 - The optimized build gives the same note in blocks as all at once, the same released note as its laps written out, and the same note from an offset past the loop as from a trimmed copy. The proofs are about the source, so test/built.sh builds and runs the programs in checks/, and test/avx2.sh does so without AVX-512.
+- Built for Wasm with the option above, sixteen voices keep up, and give the native build's bits (test/wasm.sh).
