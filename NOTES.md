@@ -28,6 +28,5 @@
 - A note at the recording's own pitch is filtered too, so it isn't an exact copy.
 - A bend takes effect at once, with no glide. For a glide, bend a little before each block.
 - A bend changes the filter at once too, with no crossfade, because keeping grit out matters more than the click that README.md describes.
-- Output isn't clipped, and can overshoot the recording's peak near a sharp edge.
 - A sample below 1e-20 in size is played as 0. In a fade, that goes for the blend.
 - A sample rate has to be above 0. Passing another is the caller's bug, and `SampleRate.of` checks one that's read from a file.

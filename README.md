@@ -49,6 +49,8 @@ fn main() {
 
 Envelopes, panning and mixing are yours to add, as demo/main.stet does. For a stereo recording, play a voice for each channel. If voices live in an audio callback, keep a copy of the Recording outside it, since dropping the last one frees its samples.
 
+**Leave headroom.** Output isn't clipped, and a sharp edge overshoots: a full-scale jump, as in a square wave, peaks at up to 1.26. No recording comes out at over 2.33 times its own peak, which is 7.4 dB, and it takes a crafted one to get there.
+
 ## Starting partway in
 An offset counts the recording's own samples, whatever the pitch and the sample rates. The note's first sample is centered on that one, and the filter reads what comes before it. There's no fade-in, so add an envelope if the jump from silence would click.
 
@@ -149,7 +151,7 @@ The part about memory is checked in this package's native build. To have your ow
 - Output is within 0.000001 of full scale of a plain version's (plain.tests), which works out each weight for itself and adds in order, in double precision. That's tried with every filter, on noise and on input that makes the sums as large as they get. It isn't a guarantee: input that's crafted to make every addition round the same way reaches 0.00000096, near five octaves up. For a recording that's louder than full scale, the difference grows in proportion.
 - The figures under "How clean it is". Every row of every filter is also held to the two for suppression, at the frequencies where it leaks most. Every filter is held to the other two at each phase and between phases, so they don't depend on the pitches that were tried.
 - A bend across a key changes a tone up to 75% of the limit by less than 0.0001 of its level.
-- No row can raise its input by more than 2.5 times, so the loudest recording doesn't overflow.
+- The figures for headroom, which every row of every filter is held to. So the loudest recording doesn't overflow.
 - A pitch's speed is right to 0.0001 cents, at several pairs of sample rates, and a pitch that's infinite or isn't a number is refused.
 - A fade takes the tick out of a sine wave's loop, and a refusal says so when the fade or the offset is at fault.
 - Voices on several cores can share a recording, start at different offsets, and be released at different times.

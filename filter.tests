@@ -104,11 +104,23 @@ test "a tone keeps its level and is as clean as README.md states, wherever its s
   }
 }
 
-test "no row can raise any input by over 2.5 times, so the loudest can't overflow" {
+test "no row can raise any input by over 2.33 times, so the loudest can't overflow" {
   filter = filters[each(0..=max_semitones)]
   for phase in 0..=filter.phases {
     weights = filter.half_row(filter.phases - phase) + filter.half_row(phase)
-    expect weights.sum(weight => F64(weight.abs())) < 2.5
+    expect weights.sum(weight => F64(weight.abs())) < 2.33
+  }
+}
+
+test "no row takes a jump from -1 to 1 past 1.26, wherever the jump is" {
+  filter = filters[each(0..=max_semitones)]
+  for phase in 0..=filter.phases {
+    row = filter.whole_row(phase)
+    var level = row.sum(weight => F64(weight))
+    for weight in row {
+      level -= 2.0 * F64(weight)
+      expect level.abs() < 1.26
+    }
   }
 }
 
