@@ -64,6 +64,8 @@ An offset counts the recording's own samples, whatever the pitch and the sample 
 ## Holding a note and letting it go
 **The fade.** On each lap that goes back to the loop's start, the loop's last `fade` samples are blended linearly with as many from before its start. It's 0 if you leave it out. A fade that's negative, longer than the loop or longer than what comes before the loop is refused as a `bad_loop`.
 
+**Choosing a loop.** If the two blended parts are out of phase, they cancel, and leave a hole in every lap: half a cycle out, a steady tone with a fade of ten cycles falls to 6% of its level. They're one loop's length apart, so make that length a whole number of the note's cycles, as you would by putting `start` and `end` at the same point of its waveform.
+
 **The release.** A released note plays a last lap with no fade, and goes on into the samples after the loop. The last lap is the first whose fade would begin more than 1,024 of the recording's samples after the note's place. With no fade, count to the lap's end. You can still bend the note, which doesn't change the last lap.
 
 **How long it takes to leave the loop.** A note that's in its loop is past the loop's end within 1,024 samples, plus the loop's length, plus the fade. One that's still in its attack takes that long, or until the end of its first lap if that's later. Those are the recording's samples, so the time doubles with each octave down. In the example, it's up to 21,574 samples, which is 0.49 s at the recording's pitch and 16 s five octaves below it. For a quicker release, use a shorter loop, or an envelope of your own.
@@ -153,7 +155,7 @@ The part about memory is checked in this package's native build. To have your ow
 - A bend across a key changes a tone up to 75% of the limit by less than 0.0001 of its level.
 - The figures for headroom, which every row of every filter is held to. So the loudest recording doesn't overflow.
 - A pitch's speed is right to 0.0001 cents, at several pairs of sample rates, and a pitch that's infinite or isn't a number is refused.
-- A fade takes the tick out of a sine wave's loop, and a refusal says so when the fade or the offset is at fault.
+- A fade takes the tick out of a sine wave's loop, and keeps or loses its level as described above. A refusal says so when the fade or the offset is at fault.
 - Voices on several cores can share a recording, start at different offsets, and be released at different times.
 - The optimized build gives the same note in blocks as all at once, the same released note as its laps written out, and the same note from an offset past the loop as from a trimmed copy. The proofs are about the source, so test/built.sh builds and runs the programs in checks/, and test/avx2.sh does so without AVX-512.
 - Built for Wasm with the option above, sixteen voices keep up, and give the native build's bits (test/wasm.sh).

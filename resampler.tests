@@ -456,6 +456,21 @@ test "a fade takes the tick out of a loop, and doesn't move it to the ending" {
   expect largest_step(500) <= 0.06
 }
 
+test "a fade leaves a hole in a tone if its two parts are half a cycle out of phase" {
+  (end, level) = each((6050, 0.059), (6000, 1.0))
+  var voice = start(tone(10_000, 0.01), 0, Loop { start: 2000, end, fade: 1000 })
+  expect peak_of(voice.next_block(5600)[5500..]).is_near(level, 0.001)
+}
+
+test "a loop of a whole number of cycles keeps a note as it was, with any fade" {
+  (period, fade) = (each(37, 100), each(1, 50, 700))
+  samples = noise(period, 11).repeat(100)
+  var looped = start(samples, 0, Loop { start: 711, end: 711 + 20 * period, fade })
+  var straight = start(samples, 0)
+  size = 90 * period
+  expect_near(looped.next_block(size), straight.next_block(size).map(sample => F64(sample)))
+}
+
 // Plays the steps, and leaves out any silence after the note's end.
 fn Voice.play_steps(edit self, steps: [Step]) -> List<F32> {
   var note = List<F32>()
