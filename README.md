@@ -86,7 +86,18 @@ checks/quality.stet measures these with test tones, at 241 pitches over the whol
 | The level of a tone up to 75% of the limit (18 kHz at 48 kHz) | Within 0.001 dB | 0.0004 dB |
 | The grit that's added to that tone | 95 dB below it | 95.6 dB |
 
-The last two rows are for tones that are also within 75% of the recording's own limit. Between 75% and the limit, the filter rolls off. Each key's filter does that differently, so a bend across a key can click if the note has much sound up there.
+The last two rows are for tones that are also within 75% of the recording's own limit.
+
+Between 75% and the limit, the filter rolls off, and each key's does that differently. With both rates at 44.1 kHz, this is how many decibels a tone loses, by the frequency that it's heard at.
+
+| | 16 kHz | 19 kHz | 20 kHz |
+|-|-|-|-|
+| At the recording's own pitch | 0.0 | 1.0 | 7.7 |
+| One cent higher | 0.0 | 2.3 | 22.5 |
+| The most at any higher pitch | 0.0 | 9.3 | 33.2 |
+| The largest step when a bend crosses a key | 0.0 | 8.7 | 26.8 |
+
+That step comes at once, so a bend can click if the note has much sound up there: at worst, a tone near 20 kHz jumps by 80% of its full level. Below the recording's pitch there are no steps, and the roll-off moves down with the note.
 
 There's a filter for each semitone of speed, with a Kaiser window. At the recording's speed or below it has 64 taps and 160 phases, and each octave up doubles the taps and halves the phases. A sample blends the two nearest phases. The tables are worked out when your program is built. They add 1.4 MB to it, and the code adds nearly 1 MB.
 
@@ -153,6 +164,7 @@ The part about memory is checked in this package's native build. To have your ow
 - Output is within 0.000001 of full scale of a plain version's (plain.tests), which works out each weight for itself and adds in order, in double precision. That's tried with every filter, on noise and on input that makes the sums as large as they get. It isn't a guarantee: input that's crafted to make every addition round the same way reaches 0.00000096, near five octaves up. For a recording that's louder than full scale, the difference grows in proportion.
 - The figures under "How clean it is". Every row of every filter is also held to the two for suppression, at the frequencies where it leaks most. Every filter is held to the other two at each phase and between phases, so they don't depend on the pitches that were tried.
 - A bend across a key changes a tone up to 75% of the limit by less than 0.0001 of its level.
+- The figures for the roll-off. The largest ones are found by trying every key.
 - The figures for headroom, which every row of every filter is held to. So the loudest recording doesn't overflow.
 - A pitch's speed is right to 0.0001 cents, at several pairs of sample rates, and a pitch that's infinite or isn't a number is refused.
 - A fade takes the tick out of a sine wave's loop, and keeps or loses its level as described above. A refusal says so when the fade or the offset is at fault.

@@ -104,6 +104,37 @@ test "a tone keeps its level and is as clean as README.md states, wherever its s
   }
 }
 
+// The level of a tone that's heard at a share of the limit, on a key and just above it. The second
+// is the least that the next filter gives it, since that's the filter's lowest speed.
+fn levels_across(key: Int, share: F64) -> (F64, F64) {
+  frequency = share * filters[key].limit()
+  (filters[key].gain(0, frequency), filters[key + 1].gain(0, frequency))
+}
+
+test "the deepest roll-off and the largest step across a key are as README.md states" {
+  (hertz, loss, step) = each((16_000, 0.0, 0.0), (19_000, 9.3, 8.7), (20_000, 33.2, 26.8))
+  var deepest = 0.0, largest = 0.0
+  for key in 0..max_semitones {
+    (on_key, above_key) = levels_across(key, F64(hertz) / 22_050.0)
+    deepest = max(deepest, -20.0 * above_key.log10())
+    largest = max(largest, (20.0 * (on_key / above_key).log10()).abs())
+  }
+
+  expect deepest.is_near(loss, 0.1) and largest.is_near(step, 0.1)
+}
+
+test "at worst, a bend across a key changes a tone by 80% of its full level" {
+  var largest = 0.0
+  for key in 0..max_semitones {
+    for step in 0..=100 {
+      (on_key, above_key) = levels_across(key, 0.75 + 0.25 * F64(step) / 100.0)
+      largest = max(largest, (on_key - above_key).abs())
+    }
+  }
+
+  expect 0.79 < largest < 0.8
+}
+
 test "no row can raise any input by over 2.33 times, so the loudest can't overflow" {
   filter = filters[each(0..=max_semitones)]
   for phase in 0..=filter.phases {

@@ -182,6 +182,18 @@ test "a bend across a key doesn't click for a tone up to 75% of the limit" {
   for i, sample in bent.next_block(16) { expect sample.is_near(expected[i], 0.0001) }
 }
 
+test "the treble is as far down as README.md states, at the recording's pitch and a cent higher" {
+  (hertz, on_key, above_key) = each((16_000, 0.0, 0.0), (19_000, 1.0, 2.3), (20_000, 7.7, 22.5))
+  (semitones, loss) = each((0.0, on_key), (0.01, above_key))
+  recording = Recording.new(tone(5000, F64(hertz) / 44_100.0), 44_100)
+  var voice = Voice.new(recording, semitones, 44_100)
+  out = voice.next_block(settling + 4410)[settling..]
+
+  // A full-scale tone has a mean square of a half.
+  power = 2.0 * out.sum(sample => F64(sample).powi(2)) / F64(out.size)
+  expect (-10.0 * power.log10()).is_near(loss, 0.1)
+}
+
 test "a note that's bent up gets a lower cutoff at once" {
   var voice = start(tone(2000, 0.3), 0)
   expect voice.next_block(300).any(sample => sample > 0.9)
