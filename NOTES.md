@@ -1,14 +1,14 @@
 # Notes
 
 ## Open questions about the spec
-- **Should a note that starts at or past its loop's end play the ending and stop, even while its key is held?** It does now. An offset can be anywhere in the recording and is never moved, so it isn't refused or wrapped into the loop. The only notes that reach such a place have been released, so this one goes on as they do.
+None.
 
 ## Rules that must always hold
 1. A note is in tune: it plays at the pitch that I ask for, on a key or between two.
 2. High notes aren't gritty: what's pushed past the output's frequency limit is suppressed by the amount that README.md states, and what's well below the limit keeps its level.
 3. A note comes out the same, whether I render it all at once or in small blocks, so long as any release comes after the same number of samples.
 4. The vector code gives what a plain version gives, apart from rounding.
-5. A note plays the whole recording, from its offset on, and then stops, or goes round its loop without a click until it's released. A released note always finishes.
+5. A note that starts before its loop's end goes round the loop without a click until it's released. One that starts at or past the loop's end, or has no loop, plays the whole recording from its offset on and then stops, even while its key is held. A released note always finishes.
 6. Rendering and releasing are safe in my audio callback: they don't crash, hang, allocate or free memory.
 7. A recording, a fade, a pitch or an offset that can't be played is refused, and is never played as something else.
 8. A released note, from its first sample to its last, is the note that I'd get, with the same offset and bends, from a recording with no loop that has its laps written out.
@@ -16,6 +16,7 @@
 10. A note starts at exactly the sample of the recording that I named, at every pitch. An offset is never moved to fit.
 11. Starting a note at an offset is safe in my audio callback: it never crashes, hangs or allocates, and takes no longer for a large offset than for a small one.
 12. A program that says `must not panic` can use every call of the package and still ship.
+13. A note is the same, bit for bit, natively and as Wasm. A faster build never gives different samples.
 
 ## Other rules that a user would notice
 - A note has no delay and no fade-in: its first sample is centered on the recording's sample at its offset, which is 0 unless one is given. The filter reads what comes before that, and silence before the recording.
