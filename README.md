@@ -160,7 +160,7 @@ None of these relies on a check of the answer at run time.
 The part about memory is checked in this package's native build. To have your own callback checked, put `claim never allocates` and `claim never panics` on it, and `claim never frees` if it doesn't start or drop voices.
 
 ## What's only tested
-- A program that says `must not panic` can use every call, and its release is accepted. test/no_panic.sh releases one from a project of its own, and fails if the package has a call that it leaves out.
+- A program that says `must not panic` can use every call, and its release is accepted. A sample rate that it reads from a file has to go through `SampleRate.of` first. test/no_panic.sh releases one from a project of its own, and fails if the package has a call that it leaves out.
 - Output is within 0.000001 of full scale of a plain version's (plain.tests), which works out each weight for itself and adds in order, in double precision. That's tried with every filter, on noise and on input that makes the sums as large as they get. It isn't a guarantee: input that's crafted to make every addition round the same way reaches 0.00000096, near five octaves up. For a recording that's louder than full scale, the difference grows in proportion.
 - The figures under "How clean it is". Every row of every filter is also held to the two for suppression, at the frequencies where it leaks most. Every filter is held to the other two at each phase and between phases, so they don't depend on the pitches that were tried.
 - A bend across a key changes a tone up to 75% of the limit by less than 0.0001 of its level.
