@@ -14,8 +14,11 @@ type Percent = Int where 0 <= it <= 100
 
 fn speed_of(cents: Cents) -> F64 { 2.0.pow(F64(cents) / 1200.0) }
 
-fn start(samples: [F32], cents: Cents, sustain: Loop? = none) -> Voice {
-  Voice.new(Recording.new(samples, rate, sustain), F64(cents) / 100.0, rate)
+// With no offset this calls `Voice.new`, so that both ways to start a note are tested.
+fn start(samples: [F32], cents: Cents, sustain: Loop? = none, offset: Int? = none) -> Voice {
+  (recording, semitones) = (Recording.new(samples, rate, sustain), F64(cents) / 100.0)
+  at = offset else return Voice.new(recording, semitones, rate)
+  Voice.new_at(recording, semitones, rate, at)
 }
 
 // The block starts out dirty, to show up any sample that isn't written.
@@ -332,16 +335,21 @@ fn Voice.play_out(edit self, block_size: Size = 5000) -> List<F32> {
   note
 }
 
-fn whole_note(samples: [F32], cents: Cents) -> List<F32> {
-  var voice = start(samples, cents)
+fn whole_note(
+  samples: [F32],
+  cents: Cents,
+  sustain: Loop? = none,
+  offset: Int? = none,
+) -> List<F32> {
+  var voice = start(samples, cents, sustain, offset)
   voice.play_out()
 }
 
-fn released_note(samples: [F32], cents: Cents, sustain: Loop?, after: Size) -> List<F32> {
-  var voice = start(samples, cents, sustain)
+// Holds a note for so many samples, releases it, and plays the rest in blocks.
+fn released_note(take voice: Voice, after: Size, block_size: Size = 5000) -> List<F32> {
   held = voice.next_block(after)
   voice.release()
-  held + voice.play_out()
+  held + voice.play_out(block_size)
 }
 
 // The two may differ by the rounding of a fade.
@@ -357,7 +365,7 @@ const long_loop = Loop { start: 2000, end: 6000 }
 test "a note that's released early enough is the same as with no loop" {
   (fade, cents, after, length) =
     each((0, 0, 0, 10_000), (0, 0, 4975, 10_000), (500, 0, 4475, 10_000), (0, -1200, 9951, 20_000))
-  note = released_note(long_noise(), cents, Loop { ..long_loop, fade }, after)
+  note = released_note(start(long_noise(), cents, Loop { ..long_loop, fade }), after)
   expect note.size == length
   expect bits_of(note) == bits_of(whole_note(long_noise(), cents))
 }
@@ -365,7 +373,7 @@ test "a note that's released early enough is the same as with no loop" {
 test "a note that's released a sample later goes round once more" {
   (cents, after, length) = each((0, 4976, 14_000), (-1200, 9952, 28_000))
   samples = long_noise()
-  note = released_note(samples, cents, long_loop, after)
+  note = released_note(start(samples, cents, long_loop), after)
   expect note.size == length
   expect bits_of(note) == bits_of(whole_note(samples[..6000] + samples[2000..], cents))
 }
@@ -378,14 +386,14 @@ test "every lap of a released note is faded but its last" {
     (1.0 - w) * samples[5500 + k] + w * samples[1500 + k]
   })
 
-  note = released_note(samples, 0, Loop { ..long_loop, fade: 500 }, after)
+  note = released_note(start(samples, 0, Loop { ..long_loop, fade: 500 }), after)
   expect note.size == length
   expect_same_note(note, whole_note(samples[..2000] + lap.repeat(laps) + samples[2000..], 0))
 }
 
 test "a short loop goes round many times after a release" {
   (cents, length) = each((0, 1030), (-1200, 2060), (6000, 33))
-  note = released_note(ten_samples, cents, Loop { start: 4, end: 8, fade: 3 }, 0)
+  note = released_note(start(ten_samples, cents, Loop { start: 4, end: 8, fade: 3 }), 0)
   expect note.size == length
   expect_same_note(
     note,
@@ -400,7 +408,7 @@ test "releasing a note again changes nothing, even once it has finished" {
   note.append(voice.next_block(9500 - 4976))
   voice.release()
   note.append(voice.play_out())
-  expect bits_of(note) == bits_of(released_note(long_noise(), 0, long_loop, 4976))
+  expect bits_of(note) == bits_of(released_note(start(long_noise(), 0, long_loop), 4976))
 
   voice.release()
   expect voice.is_finished() and voice.next_block(10).all(sample => sample == 0.0)
@@ -408,10 +416,8 @@ test "releasing a note again changes nothing, even once it has finished" {
 
 test "a release leaves another voice on the recording as it was" {
   recording = Recording.new(long_noise(), rate, long_loop)
-  var released = Voice.new(recording, 0.0, rate), held = Voice.new(recording, 0.0, rate)
-  _ = released.next_block(4976)
-  released.release()
-  _ = released.play_out()
+  var held = Voice.new(recording, 0.0, rate)
+  _ = released_note(Voice.new(recording, 0.0, rate), 4976)
 
   var alone = start(long_noise(), 0, long_loop)
   expect bits_of(held.next_block(100_000)) == bits_of(alone.next_block(100_000))
@@ -421,15 +427,8 @@ test "a release leaves another voice on the recording as it was" {
 test "voices on several cores can be released at different times" {
   recording = Recording.new(noise(400, 4), rate, Loop { start: 100, end: 300, fade: 50 })
   times = List.filled_by(16, i => 150 * i)
-  expect parallel.map(times, after => let_go(recording, after))
-    == times.map(after => let_go(recording, after))
-}
-
-fn let_go(recording: Recording, after: Int) -> List<F32> {
-  var voice = Voice.new(recording, 3.3, rate)
-  held = voice.next_block(after)
-  voice.release()
-  held + voice.play_out(64)
+  expect parallel.map(times, after => released_note(Voice.new(recording, 3.3, rate), after, 64))
+    == times.map(after => released_note(Voice.new(recording, 3.3, rate), after, 64))
 }
 
 test "a bend doesn't change which lap is last" {
@@ -442,21 +441,22 @@ test "a bend doesn't change which lap is last" {
 
 test "a note with nothing after its loop finishes with its last lap" {
   samples = long_noise()[..6000].list()
-  note = released_note(samples, 0, long_loop, 7000)
+  note = released_note(start(samples, 0, long_loop), 7000)
   expect note.size == 10_000
   expect bits_of(note) == bits_of(whole_note(samples + samples[2000..], 0))
 }
 
 test "releasing a note with no loop changes nothing" {
   samples = long_noise()[..6000].list()
-  note = released_note(samples, 0, none, 100)
+  note = released_note(start(samples, 0), 100)
   expect note.size == 6000
   expect bits_of(note) == bits_of(whole_note(samples, 0))
 }
 
 // The most that two neighboring samples differ, in a tone whose loop's ends don't meet.
 fn largest_step(fade: Int) -> F32 {
-  note = released_note(tone(10_000, 440.0 / F64(rate)), 0, Loop { ..long_loop, fade }, 12_000)
+  voice = start(tone(10_000, 440.0 / F64(rate)), 0, Loop { ..long_loop, fade })
+  note = released_note(voice, 12_000)
   expect note.size == 18_000
   var largest = F32(0)
   for i in 101..note.size - 100 { largest = max(largest, (note[i] - note[i - 1]).abs()) }
@@ -497,16 +497,24 @@ fn Voice.play_steps(edit self, steps: [Step]) -> List<F32> {
 }
 
 // Plays a note to its end, with a release between two lists of steps.
-fn expect_written_out(samples: [F32], part: Loop, before: [Step], after: [Step]) {
-  var looped = start(samples, 0, part)
+fn expect_written_out(
+  samples: [F32],
+  part: Loop,
+  before: [Step],
+  after: [Step],
+  offset: Int? = none,
+  block_size: Size = 37,
+) {
+  var looped = start(samples, 0, part, offset)
   var note = looped.play_steps(before)
   looped.release()
   note.append(looped.play_steps(after))
-  note.append(looped.play_out(37))
+  note.append(looped.play_out(block_size))
 
   var plain = PlainVoice { samples, loop_start: part.start, loop_end: part.end, fade: part.fade }
+  if offset is some(at) { plain.start_at(at) }
   for step in before { plain.skip(F64(step.cents) / 100.0, step.size) }
-  var straight = start(plain.written_out(), 0)
+  var straight = start(plain.written_out(), 0, none, offset)
   var expected = straight.play_steps(before + after)
   expected.append(straight.play_out())
   expect_same_note(note, expected)
@@ -539,23 +547,13 @@ test "a released note is the same in blocks of any one size" {
   (cents, size) = (each(-350, 1234), each(1, 7, 16, 17, 256))
   var voice = start(samples, cents, part), note = List<F32>()
   while note.size < 2000 { note.append(voice.next_block(min(size, 2000 - note.size))) }
-  voice.release()
-  note.append(voice.play_out(size))
-  expect bits_of(note) == bits_of(released_note(samples, cents, part, 2000))
-}
-
-fn start_at(samples: [F32], cents: Cents, offset: Int, sustain: Loop? = none) -> Voice {
-  Voice.new_at(Recording.new(samples, rate, sustain), F64(cents) / 100.0, rate, offset)
-}
-
-fn note_from(samples: [F32], cents: Cents, offset: Int, sustain: Loop? = none) -> List<F32> {
-  var voice = start_at(samples, cents, offset, sustain)
-  voice.play_out()
+  note.append(released_note(voice, 0, size))
+  expect bits_of(note) == bits_of(released_note(start(samples, cents, part), 2000))
 }
 
 test "a note with an offset is the last part of the note with none" {
   (cents, length) = each((0, 7500), (1200, 3750), (-1200, 15_000))
-  note = note_from(long_noise(), cents, 2500)
+  note = whole_note(long_noise(), cents, offset: 2500)
   expect note.size == length
   expect bits_of(note) == bits_of(whole_note(long_noise(), cents).last_items(length))
 }
@@ -568,14 +566,14 @@ test "an offset counts the recording's own samples, whatever the pitch and the r
 }
 
 test "a note's filter reads what comes before its offset" {
-  var voice = start_at(List.filled(10_000, F32(0.5)), each(-6000, 0, 730, 6000), 5000)
+  var voice = start(List.filled(10_000, F32(0.5)), each(-6000, 0, 730, 6000), offset: 5000)
   expect voice.next_block(1)[0].is_near(0.5, 0.0001)
 }
 
 // A filter passes a ramp as it is, so the first sample says where the note is.
 test "a note starts at exactly its offset, with every filter" {
   ramp = List.filled_by(2100, i => F32(i - 1051))
-  var voice = start_at(ramp, 100 * each(-1..=60) - 37, 1051)
+  var voice = start(ramp, 100 * each(-1..=60) - 37, offset: 1051)
   expect voice.next_block(1)[0].is_near(0.0, 0.01)
 }
 
@@ -583,16 +581,16 @@ const faded_loop = Loop { ..long_loop, fade: 500 }
 
 test "an offset can be anywhere up to the recording's size" {
   sustain: Loop? = each(none, faded_loop)
-  expect note_from(long_noise(), 0, 9999, sustain).size == 1
-  expect start_at(long_noise(), 0, 10_000, sustain).is_finished()
-  expect start_at([], 0, 0).is_finished()
+  expect whole_note(long_noise(), 0, sustain, offset: 9999).size == 1
+  expect start(long_noise(), 0, sustain, offset: 10_000).is_finished()
+  expect start([], 0, offset: 0).is_finished()
 }
 
 test "an offset outside the recording is refused, and is blamed" {
   sustain: Loop? = each(none, faded_loop)
   offset = each(10_001, -1, Int.min_value(), Int.max_value())
   refusal = OffsetOutOfRange { offset, recording_size: 10_000 }
-  _ = start_at(long_noise(), 0, offset, sustain) catch OffsetOutOfRange(found) {
+  _ = start(long_noise(), 0, sustain, offset) catch OffsetOutOfRange(found) {
     expect found == refusal
     expect "{found}" == "an offset of {offset} isn't from 0 to the recording's size, which is 10000"
     return
@@ -608,24 +606,21 @@ test "a note with a good offset and a bad pitch is refused for its pitch" {
 }
 
 test "an offset of 0 gives the note with no offset" (shape: Shape, cents: Cents) {
-  var voice = start_at(shape.samples(), cents, 0, shape.sustain())
+  var voice = start(shape.samples(), cents, shape.sustain(), offset: 0)
   var usual = start(shape.samples(), cents, shape.sustain())
   expect bits_of(voice.next_block(300)) == bits_of(usual.next_block(300))
 }
 
 test "a note that starts in its loop is released as one that has played up to there" {
   (offset, after, length) = each((3000, 1475, 7000), (3000, 1476, 11_000), (5750, 0, 8250))
-  var voice = start_at(long_noise(), 0, offset, faded_loop)
-  var note = voice.next_block(after)
-  voice.release()
-  note.append(voice.play_out())
+  note = released_note(start(long_noise(), 0, faded_loop, offset), after)
   expect note.size == length
-  from_start = released_note(long_noise(), 0, faded_loop, offset + after)
+  from_start = released_note(start(long_noise(), 0, faded_loop), offset + after)
   expect bits_of(note) == bits_of(from_start.last_items(length))
 }
 
 test "a note that starts on its loop's last sample is held" {
-  var voice = start_at(long_noise(), 0, 5999, faded_loop)
+  var voice = start(long_noise(), 0, faded_loop, offset: 5999)
   var from_start = start(long_noise(), 0, faded_loop)
   expect bits_of(voice.next_block(10_000)) == bits_of(from_start.next_block(15_999)[5999..])
   expect not voice.is_finished()
@@ -638,15 +633,15 @@ test "a note that starts past its loop is the same as with no loop, released or 
   part = Loop { start: attack, end: attack + looped, fade }
   samples = noise(part.end + 1200, 8)
   (offset, cents) = (part.end + each(0, 1, 1023, 1024, 1199), each(-50, 5999))
-  var voice = start_at(samples, cents, offset, part), released = copy voice
+  var voice = start(samples, cents, part, offset), released = copy voice
   released.release()
-  expected = bits_of(note_from(samples, cents, offset))
+  expected = bits_of(whole_note(samples, cents, offset: offset))
   expect bits_of(voice.play_out(37)) == expected
   expect bits_of(released.play_out()) == expected
 }
 
 test "a note that starts at the end of a loop with nothing after it is finished" {
-  expect start_at(long_noise()[..6000], 0, 6000, faded_loop).is_finished()
+  expect start(long_noise()[..6000], 0, faded_loop, offset: 6000).is_finished()
 }
 
 test "voices on several cores can start at different offsets in one recording" {
@@ -654,7 +649,7 @@ test "voices on several cores can start at different offsets in one recording" {
   recording = Recording.new(samples, rate, part)
   offsets = List.filled_by(16, i => 25 * i)
   expect parallel.map(offsets, offset => first_block(Voice.new_at(recording, 3.5, rate, offset)))
-    == offsets.map(offset => first_block(start_at(samples, 350, offset, part)))
+    == offsets.map(offset => first_block(start(samples, 350, part, offset)))
 }
 
 test "a note with an offset agrees with the plain version" (
@@ -665,24 +660,11 @@ test "a note with an offset agrees with the plain version" (
   offset = shape.samples().size * at / 100
   var plain = shape.plain_voice()
   plain.start_at(offset)
-  expect_same_steps(start_at(shape.samples(), 0, offset, shape.sustain()), plain, steps)
+  expect_same_steps(start(shape.samples(), 0, shape.sustain(), offset), plain, steps)
 }
 
 test "a released note is its laps written out, from every offset" {
   (samples, part) = (noise(30, 10), Loop { start: 8, end: 20, fade: 5 })
-  offset = each(0..=30)
   (before, after) = ([Step { cents: 730, size: 9 }], [Step { cents: 5999, size: 3 }])
-  var voice = start_at(samples, 0, offset, part)
-  var note = voice.play_steps(before)
-  voice.release()
-  note.append(voice.play_steps(after))
-  note.append(voice.play_out())
-
-  var plain = PlainVoice { samples, loop_start: part.start, loop_end: part.end, fade: part.fade }
-  plain.start_at(offset)
-  plain.skip(7.3, 9)
-  var straight = start_at(plain.written_out(), 0, offset)
-  var expected = straight.play_steps(before[..] + after)
-  expected.append(straight.play_out())
-  expect_same_note(note, expected)
+  expect_written_out(samples, part, before, after, offset: each(0..=30), block_size: 5000)
 }
