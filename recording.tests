@@ -3,6 +3,12 @@ test "a sample that would spoil the output is refused" {
   expect Recording.new([0.5, -1.0, bad, bad], 48_000) fails :bad_sample(2)
 }
 
+test "the first bad sample is blamed, even if the loop or its fade is bad too" {
+  part = each(Loop { start: 0, end: 4 }, Loop { start: 1, end: 3, fade: 2 })
+  expect Recording.new([0.5, F32.nan(), F32.infinity()], 48_000, part) fails problem
+    and "{problem}" == "sample 1 isn't a number from -1e+30 to 1e+30"
+}
+
 test "samples are kept as they are, unless they're far too quiet to hear" {
   recording = Recording.new([0.5, -32768.0, 1e30, 1e-19, -1e-21, 1e-40], 48_000)
   expect recording.tape.value[margin..margin + 6] == [0.5, -32768.0, 1e30, 1e-19, 0.0, 0.0]

@@ -4,7 +4,7 @@ import resampler { Loop, Recording, Voice }
 import ../signals { noise }
 import ./helpers {
   Cents, Shape, bits_of, faded_loop, long_noise, next_block, play_out, rate, released_note, start,
-  whole_note,
+  ten_samples, whole_note,
 }
 
 // A filter passes a ramp as it is, so the first sample says where the note is.
@@ -60,6 +60,18 @@ test "a note that starts on its loop's last sample is held" {
   expect bits_of(next_block(edit voice, 10_000))
     == bits_of(next_block(edit from_start, 15_999)[5999..])
   expect not voice.is_finished()
+}
+
+test "a note that starts in a short loop's fade is held, and one a sample later isn't" {
+  part = Loop { start: 4, end: 8, fade: 4 }
+  var held = start(ten_samples, 0, part, offset: 7), block = [F32.nan(); 100]
+  expect held.render(edit block) == 100
+  expect released_note(held, 0).size == 1031
+
+  var past = start(ten_samples, 0, part, offset: 8)
+  expect past.render(edit block) == 2 and past.is_finished()
+  expect start(ten_samples, 0, part, offset: 11) fails problem
+    and "{problem}" == "an offset of 11 isn't from 0 to the recording's size, which is 10"
 }
 
 // The filter has to find the loop once and with no fade, however short it is and however early.

@@ -8,6 +8,17 @@ test "a voice isn't started at a pitch that's out of range" {
   expect Voice.new(Recording.new([1.0], rate), 61.0, rate) fails PitchOutOfRange { .. }
 }
 
+test "a difference in sample rates moves the range, for a new note and for a bend" {
+  (accepted, refused) = each((61.4, 61.5), (-58.5, -58.6))
+  recording = Recording.new(noise(100, 3), 44_100)
+  expect Voice.new(recording, accepted, rate) succeeds
+  expect Voice.new(recording, refused, rate) fails PitchOutOfRange { .. }
+
+  var voice = Voice.new(recording, 0.0, rate)
+  expect voice.set_pitch(accepted) succeeds
+  expect voice.set_pitch(refused) fails PitchOutOfRange { .. }
+}
+
 test "a bend that's refused changes nothing" {
   var voice = start(noise(100, 3), 350)
   var untouched = copy voice

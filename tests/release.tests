@@ -99,6 +99,13 @@ test "a short loop goes round many times after a release" {
   )
 }
 
+test "a loop of one sample has 1,025 left, whenever it's released" {
+  var voice = start([0.5], 0, Loop { start: 0, end: 1 }), empty = List<F32>()
+  expect voice.render(edit empty) == 0 and not voice.is_finished()
+  after = each(0, 5000)
+  expect released_note(voice, after).size == after + 1025
+}
+
 test "a note with nothing after its loop finishes with its last lap" {
   samples = long_noise()[..6000].list()
   note = released_note(start(samples, 0, long_loop), 7000)
