@@ -15,7 +15,10 @@ const base_phases = 160
 
 // Every row is a whole number of groups of taps. A group is one vector on each side of the middle.
 const tap_group = 2 * lanes
-pub const max_taps = base_taps << max_octaves
+const max_taps = base_taps << max_octaves
+
+// The furthest that any filter reads to either side of a position.
+pub const margin = max_taps / 2
 
 // The attenuation that the window is designed for, in decibels, and Kaiser's formulas for it: the
 // window's shape, and the width of the filter's slope in cycles per sample, times its taps.

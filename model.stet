@@ -3,7 +3,7 @@
 // slip can't change both.
 
 import ./filter { Filter, Phases }
-import ./recording { Source }
+import ./source { Source }
 import ./speed { one_sample }
 
 // A dot product is added up as this many separate sums.

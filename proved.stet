@@ -1,6 +1,7 @@
 // Rules that take several calls to state. Nothing runs these, and they're here for their claims.
 
-import ./recording { Recording, margin }
+import ./filter { margin }
+import ./recording { Recording }
 import ./resampler { Voice, bend_twins, render_twins, same_lap_is_last }
 import ./speed { SampleRate, one_sample }
 

@@ -1,10 +1,11 @@
 // A recorded note, laid out so that a filter can read around any position without a special case.
 
-import ./filter { max_taps }
-import ./speed { Fraction, SampleRate, max_octaves, one_sample }
+part proofs/recording
 
-// The furthest that any filter reads to either side of a position.
-pub const margin = max_taps / 2
+import ./filter { margin }
+import ./loops { Loop }
+import ./source { Source, audible, sound_repeats }
+import ./speed { Fraction, SampleRate, max_octaves, one_sample }
 
 // A sample may go far past full scale, but not so far that a filter's sum could overflow.
 const loudest: F32 = 1e30
@@ -15,19 +16,6 @@ const quietest: F32 = 1e-20
 
 // The most positions that a voice can move for one sample of output.
 const longest_step = 1 << max_octaves
-
-// After the sample before `end`, a note goes on from the sample at `start`, for as long as it's
-// held. To hide that join, the loop's last `fade` samples are blended with those before `start`.
-pub data Loop { start: Int, end: Int, fade: Int = 0 }
-
-spec fn Loop.fits_in(self, size: Int) -> Bool {
-  0 <= @start < @end <= size and 0 <= @fade <= @end - @start and @fade <= @start
-}
-
-// Whether the loop's ends are in order, but its fade doesn't fit them.
-fn Loop.has_bad_fade(self) -> Bool {
-  0 <= @start < @end and not (0 <= @fade <= min(@end - @start, @start))
-}
 
 pub type BadRecording = bad_sample(Size) | bad_loop(Loop)
 
@@ -49,69 +37,6 @@ OffsetOutOfRange is Shown {
   fn text(self) -> Text {
     "an offset of {@offset} isn't from 0 to the recording's size, which is {@recording_size}"
   }
-}
-
-// What a Recording was made from. Only claims use it, to say what a note should sound like.
-internal spec data Source { samples: List<F32>, sustain: Loop? }
-
-// The sound that a note plays, for all time. It's silent before the samples, and after them too,
-// unless it goes round a loop.
-internal spec fn Source.sound_at(self, time: Int) -> F32 { audible(@held_at(time)) }
-
-spec fn Source.held_at(self, time: Int) -> F32 {
-  part = @sustain else return @recorded_at(time)
-  index = if part.start < part.end <= time {
-    part.start + (time - part.start) % (part.end - part.start)
-  } else {
-    time
-  }
-
-  @faded_at(part, index)
-}
-
-spec fn Source.recorded_at(self, index: Int) -> F32 {
-  if 0 <= index < @samples.size { @samples[index] } else { 0.0 }
-}
-
-// A sample from before the loop's end, on a lap that goes back to its start.
-spec fn Source.faded_at(self, part: Loop, index: Int) -> F32 {
-  k = index - (part.end - part.fade)
-  if not (0 <= k < part.fade) { return @recorded_at(index) }
-  w = F64(k + 1) / F64(part.fade + 1)
-  F32((1.0 - w) * F64(@recorded_at(index)) + w * F64(@recorded_at(part.start - part.fade + k)))
-}
-
-// The recording with no loop that a released note plays. It has the laps written out as far as
-// `exit`, where the last one's fade would begin, and goes on from there as it was recorded.
-internal spec fn Source.written_out(self, exit: Int) -> Source {
-  part = @sustain else return self
-  fade_start = part.end - part.fade
-  samples = range_list(0, exit + @samples.size - fade_start)
-    .map(time => if time < exit { @held_at(time) } else { @recorded_at(fade_start + time - exit) })
-
-  Source { samples, sustain: none }
-}
-
-// Whether `exit` is where a lap's fade begins, for the first lap in which that's over 1,024 samples
-// after a position. The position is in fixed point.
-internal spec fn Source.is_exit_for(self, position: Int, exit: Int) -> Bool {
-  part = @sustain else return false
-  (first, lap) = (part.end - part.fade, part.end - part.start)
-  too_soon = position + 1024 * one_sample
-  lap > 0
-    and exit >= first
-    and (exit - first) % lap == 0
-    and exit * one_sample > too_soon
-    and (exit == first or (exit - lap) * one_sample <= too_soon)
-}
-
-spec fn audible(sample: F32) -> F32 {
-  if sample.abs() < 1e-20 { 0.0 } else { sample }
-}
-
-// Whether a tape has the sound, from a margin before `time`.
-internal spec fn Source.is_on(self, tape: [F32], time: Int) -> Bool {
-  every at in 0..tape.size { identical(tape[at], @sound_at(time + at - margin)) }
 }
 
 // Copies of a Recording share its samples, so every voice can have one.
@@ -343,40 +268,3 @@ inline fn as_stored(sample: F32) -> F32 {
 
 // This is false for a NaN too.
 fn is_playable(sample: F32) -> Bool { sample.abs() <= loudest }
-
-// Inside a loop, the sound is the same any whole number of laps later.
-internal proof fn sound_repeats(source: Source, part: Loop, time: Int, later: Int) {
-  require source.sustain == part, part.start < part.end, part.start <= time
-  require later >= 0, later % (part.end - part.start) == 0
-  claim identical(source.sound_at(time + later), source.sound_at(time))
-
-  length = part.end - part.start
-  into = time - part.start
-  division_is_unique(into + later, length, into / length + later / length, into % length)
-}
-
-proof fn rewinds_change_nothing(recording: Recording, time: Int, rewinds: Int) {
-  spec later = rewinds * recording.rewind
-
-  require recording.rewind > 0, rewinds >= 0, time >= recording.end - recording.rewind - margin
-
-  claim identical(recording.source.sound_at(time + later), recording.source.sound_at(time))
-
-  if recording.source.sustain is some(part) { sound_repeats(recording.source, part, time, later) }
-}
-
-// A voice gets to the same place whether it's rewound on the way or only at the end.
-internal proof fn rewinds_add_up(recording: Recording, position: Int, step: Int) {
-  require step >= 0
-  claim recording.rewound(recording.rewound(position) + step) == recording.rewound(position + step)
-
-  lap = recording.rewind * one_sample
-  past_end = position - recording.end * one_sample
-  if lap > 0 and past_end >= 0 {
-    rest = past_end % lap + step
-    if rest >= lap {
-      laps = past_end / lap + 1 + (rest - lap) / lap
-      division_is_unique(past_end + step, lap, laps, (rest - lap) % lap)
-    }
-  }
-}

@@ -9,14 +9,16 @@ must not panic
 
 part proofs/release, proofs/resampler
 
-import ./filter { Band, Filter, band_after_bend, band_for, filters, is_band_for }
+import ./filter { Band, Filter, band_after_bend, band_for, filters, is_band_for, margin }
+import ./loops
 import ./model { input_around, sample_of }
-import ./recording { Source, margin }
+import ./recording
 import ./run { Code, Length, Run, longest_run }
+import ./source { Source, sound_repeats }
 import ./speed { Fraction, Speed, fraction_bits, one_sample }
 
 pub type Recording = recording.Recording
-pub type Loop = recording.Loop
+pub type Loop = loops.Loop
 pub type SampleRate = speed.SampleRate
 pub type BadRecording = recording.BadRecording
 pub type PitchOutOfRange = speed.PitchOutOfRange

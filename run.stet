@@ -2,9 +2,8 @@
 // of the time goes here, and most of that on loading vectors.
 
 import ./dot { Lanes, Rows, Sums, lanes, partial_sums, totals }
-import ./filter { Filter, Groups, Phases }
+import ./filter { Filter, Groups, Phases, margin }
 import ./model { blend_at, filtered, phase_at }
-import ./recording { margin }
 import ./speed { Fraction, Speed, fraction_bits, one_sample }
 
 // This keeps a position within a run small. A longer block is several runs.

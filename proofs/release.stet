@@ -109,7 +109,7 @@ proof fn skip_is_seamless(source: Source, filter: Filter, near: Int, exit: Int, 
     far_input = input_around(long, far / one_sample, filter.taps())
     first = near / one_sample + 1 - filter.taps() / 2
     prove every tap in 0..filter.taps() { identical(input[tap], far_input[tap]) } by {
-      recording.sound_repeats(source, part, first + tap, skipped)
+      sound_repeats(source, part, first + tap, skipped)
     }
   }
 }

@@ -38,7 +38,7 @@ proof fn rewind_is_seamless(played: Recording, filter: Filter, position: Int, ah
     far_input = input_around(played.source, far / one_sample, filter.taps())
     first = near / one_sample + 1 - filter.taps() / 2
     prove every tap in 0..filter.taps() { identical(input[tap], far_input[tap]) } by {
-      recording.sound_repeats(played.source, part, first + tap, skipped)
+      sound_repeats(played.source, part, first + tap, skipped)
     }
   }
 }
