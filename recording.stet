@@ -3,9 +3,9 @@
 part proofs/recording
 
 import ./filter { margin }
-import ./loops { Loop }
+import ./loops { Laps, Loop }
 import ./source { Source, audible, sound_repeats }
-import ./speed { Fraction, SampleRate, max_octaves, one_sample }
+import ./speed { Fraction, SampleRate, one_sample }
 
 // A sample may go far past full scale, but not so far that a filter's sum could overflow.
 const loudest: F32 = 1e30
@@ -13,9 +13,6 @@ const loudest: F32 = 1e30
 // Anything quieter than this, which is 400 dB below full scale, is stored as silence. Otherwise a
 // fading tail could reach subnormal numbers, which many processors take far longer to multiply.
 const quietest: F32 = 1e-20
-
-// The most positions that a voice can move for one sample of output.
-const longest_step = 1 << max_octaves
 
 pub type BadRecording = bad_sample(Size) | bad_loop(Loop)
 
@@ -42,52 +39,45 @@ OffsetOutOfRange is Shown {
 // Copies of a Recording share its samples, so every voice can have one.
 //
 // A held voice's position is below `end`, and the sample at position i is `tape[margin + i]`. The
-// tape starts with a margin of silence. With no loop, it ends with one too, and `rewind` is 0. A
-// loop is written out again and again, so that a voice that reaches `end` can go back by `rewind`
-// and find the same samples under the whole of its filter.
+// tape starts with a margin of silence. With no loop, it ends with one too. A loop is written out
+// again and again, so that a voice that reaches `end` can be rewound, and find the same samples
+// under the whole of its filter.
 //
-// After a loop and its margin, the tape has the ending, for voices that have been released. That's
-// the samples from `fade_start` on, as they were recorded, and then two margins of silence.
+// After a loop and its margin, the tape has the ending, for voices that leave the loop. That's the
+// samples from where the fade begins, as they were recorded, and then two margins of silence.
 pub type Recording {
   pub readonly sample_rate: SampleRate,
+  internal readonly size: Size,  // How many samples it was made from.
+  internal readonly laps: Laps?,
   internal readonly tape: Frozen<List<F32>>,
   internal readonly end: Size,
-  internal readonly rewind: Size,
-  internal readonly lap: Size = 0,
-  internal readonly fade_start: Size = 0,
-  internal readonly ending_size: Size = 0,
   internal readonly source: ProofOnly<Source>,
 }
-  where if rewind == 0 {
-    tape.size == end + 2 * margin
+  // A rewind lands a margin into the loop, where no filter reaches what came before it. With no
+  // loop, a note ends where its samples do.
+  where if laps is some(looped) {
+    end - looped.rewind == looped.start + margin
+      and looped.end() <= size
+      and tape.size == end + (size - looped.fade_start) + 4 * margin
   } else {
-    tape.size == end + ending_size + 4 * margin
-      and longest_step <= rewind <= end
-      and 0 < lap <= rewind
-      and fade_start <= end
+    end == size and tape.size == end + 2 * margin
   }
+  claim @size == @source.samples.size
   claim @source.is_on(@tape.value[..@end + 2 * margin], 0)
-
-  // With no loop, a note ends where its samples do.
-  claim if @source.sustain is none { @rewind == 0 and @end == @source.samples.size }
-
-  // A rewind is a whole number of laps, and lands a margin into the loop.
   claim if @source.sustain is some(part) {
-    part.fits_in(@source.samples.size)
-      and @rewind > 0
-      and @rewind % (part.end - part.start) == 0
-      and @end - @rewind == part.start + margin
+    part.fits_in(@size) and @laps is some(laps) and laps.as_loop() == part
+  } else {
+    @laps is none
   }
 
   // The ending takes over from a lap where its fade would begin.
-  claim if @source.sustain is some(part) {
-    @lap == part.end - part.start
-      and @fade_start == part.end - part.fade
-      and @ending_size == @source.samples.size - @fade_start
-  }
-
-  claim every at in @end + 2 * margin..@tape.size {
-    identical(@tape.value[at], audible(@source.recorded_at(@fade_start + at - @end - 2 * margin)))
+  claim if @laps is some(laps) {
+    every at in @end + 2 * margin..@tape.size {
+      identical(
+        @tape.value[at],
+        audible(@source.recorded_at(laps.fade_start + at - @end - 2 * margin)),
+      )
+    }
   }
 
 // Where a voice is on the tape, once it has moved so far through the sound. Both are in fixed
@@ -95,9 +85,10 @@ pub type Recording {
 internal spec fn Recording.rewound(self, position: Int) -> Int {
   claim if position >= 0 { result >= 0 }
 
+  laps = @laps else return position
   past_end = position - @end * one_sample
-  if @rewind == 0 or past_end < 0 { return position }
-  (@end - @rewind) * one_sample + past_end % (@rewind * one_sample)
+  if past_end < 0 { return position }
+  (@end - laps.rewind) * one_sample + past_end % (laps.rewind * one_sample)
 }
 
 // Copies one channel of samples, whose full scale is usually -1 to 1.
@@ -106,85 +97,95 @@ pub fn Recording.new(samples: [F32], sample_rate: SampleRate, sustain: Loop? = n
   claim fails
     == (samples.any(sample => not (-1e30 <= sample <= 1e30))
       or (sustain is some(part) and not part.fits_in(samples.size)))
-  claim if succeeds { (result.rewind == 0) == (sustain is none) }
-  claim if succeeds and sustain is none { result.end == samples.size }
   claim if succeeds { identical(result.source, Source { samples, sustain }) }
   claim if succeeds { result.sample_rate == sample_rate }
 
-  spec source = Source { samples, sustain }
   if samples.find_where(sample => not is_playable(sample)) is some(index) {
     fail BadRecording.bad_sample(index)
   }
 
-  part = sustain else {
-    var tape = start_tape(samples, samples.size + 2 * margin)
-    tape.grow_by(margin, 0.0)
-    return Recording {
-      sample_rate,
-      tape: Frozen.of(tape),
-      end: samples.size,
-      rewind: 0,
-      source: proof_only(source),
-    }
-  }
+  part = sustain else return Recording.without_loop(samples, sample_rate)
+  laps = Laps.of(part, samples.size) else fail BadRecording.bad_loop(part)
+  Recording.with_loop(samples, sample_rate, laps)
+}
 
-  if not (0 <= part.start < part.end <= samples.size) or part.has_bad_fade() {
-    fail BadRecording.bad_loop(part)
-  }
+fn Recording.without_loop(samples: [F32], sample_rate: SampleRate) -> Recording {
+  spec source = Source { samples, sustain: none }
 
-  // A very short loop is taken several times over, so that one rewind makes up for any step. A
-  // rewind lands a margin into the loop, where no filter reaches what came before it.
-  length = part.end - part.start
-  rewind = longest_step.round_up(length)
-  end = part.start + margin + rewind
-  fade_start = part.end - part.fade
-  ending = samples[fade_start..]
-  var tape = start_tape(samples[..fade_start], end + ending.size + 4 * margin)
-  for k in 0..part.fade {
-    share = F64(k + 1) / F64(part.fade + 1)
-    (going, coming) = (samples[fade_start + k], samples[fade_start + k - length])
+  claim identical(result.source, source) and result.sample_rate == sample_rate
+
+  size = samples.size
+  var tape = start_tape(samples, size + 2 * margin)
+  tape.grow_by(margin, 0.0)
+  Recording {
+    sample_rate,
+    size,
+    laps: none,
+    tape: Frozen.of(tape),
+    end: size,
+    source: proof_only(source),
+  }
+}
+
+fn Recording.with_loop(samples: [F32], sample_rate: SampleRate, laps: Laps) -> Recording {
+  spec source = Source { samples, sustain: laps.as_loop() }
+
+  require laps.end() <= samples.size
+  claim identical(result.source, source) and result.sample_rate == sample_rate
+
+  end = laps.start + margin + laps.rewind
+  fade = laps.end() - laps.fade_start
+  ending = samples[laps.fade_start..]
+
+  // The first lap is as it was recorded, up to its fade.
+  var tape = start_tape(samples[..laps.fade_start], end + ending.size + 4 * margin)
+  for k in 0..fade {
+    share = F64(k + 1) / F64(fade + 1)
+    (going, coming) = (ending[k], samples[laps.fade_start + k - laps.length])
     tape.push(as_stored(F32((1.0 - share) * F64(going) + share * F64(coming))))
   }
 
+  // Each later lap is a copy of the one before it.
   for at in tape.size..end + 2 * margin {
     invariant tape.size == at and source.is_on(tape, 0)
 
-    proof sound_repeats(source, part, at - margin - length, length)
-    tape.push(tape[at - length])
+    proof sound_repeats(source, laps.as_loop(), at - margin - laps.length, laps.length)
+    tape.push(tape[at - laps.length])
   }
 
   add_samples(edit tape, ending)
   tape.grow_by(2 * margin, 0.0)
   Recording {
     sample_rate,
+    size: samples.size,
+    laps,
     tape: Frozen.of(tape),
     end,
-    rewind,
-    lap: length,
-    fade_start,
-    ending_size: ending.size,
     source: proof_only(source),
   }
 }
 
-// How many samples it was made from.
-internal fn Recording.size(self) -> Size {
-  if @rewind == 0 { @end } else { @fade_start + @ending_size }
+// How many samples a note plays from its exit on.
+internal inline fn Recording.ending_size(self) -> Size {
+  require @laps is not none
+
+  laps = @laps else never
+  @size - laps.fade_start
 }
 
 // A note that starts at or past the loop's end has already left the loop, on its first lap.
 internal fn Recording.exit_before(self, offset: Size) -> Size? {
-  loop_start = @end - @rewind - margin
-  if @rewind > 0 and offset >= loop_start + @lap { @fade_start } else { none }
+  if @laps is some(laps) and offset >= laps.end() { laps.fade_start } else { none }
 }
 
 // Where a note that's released at `index` leaves the loop. No filter has read that far yet.
 internal fn Recording.exit_after(self, index: Size) -> Size {
-  require @rewind > 0, index < @end
+  require @laps is not none, index < @end
   claim every fraction: Fraction { @source.is_exit_for(index * one_sample + fraction, result) }
 
+  laps = @laps else never
   earliest = index + margin + 1
-  @fade_start + max(earliest - @fade_start, 0).round_up(@lap)
+  laps.fade_start + max(earliest - laps.fade_start, 0).round_up(laps.length)
 }
 
 // A stretch is some of a note's sound, with a margin on each side. This one is of a note that's
@@ -197,16 +198,17 @@ internal inline fn Recording.held_stretch(self, index: Size) -> [F32] {
 
 // The same for a note with a loop, at a time that may be any number of laps on.
 internal fn Recording.looped_stretch(self, time: Size) -> [F32] {
-  require @rewind > 0
+  require @laps is not none
   claim result.size > 2 * margin and @source.is_on(result, time)
 
   if time < @end { return @held_stretch(time) }
-  index = @end - @rewind + (time - @end) % @rewind
+  laps = @laps else never
+  index = @end - laps.rewind + (time - @end) % laps.rewind
   stretch = @held_stretch(index)
   prove every at in 0..stretch.size {
     identical(stretch[at], @source.sound_at(time + at - margin))
   } by {
-    rewinds_change_nothing(self, index + at - margin, (time - @end) / @rewind + 1)
+    rewinds_change_nothing(self, laps, index + at - margin, (time - @end) / laps.rewind + 1)
   }
 
   stretch
@@ -214,7 +216,7 @@ internal fn Recording.looped_stretch(self, time: Size) -> [F32] {
 
 // The stretch from so many samples into the ending, to the end of the note.
 internal fn Recording.ending_stretch(self, into: Size) -> [F32] {
-  require @rewind > 0, margin <= into < @ending_size
+  require @laps is not none, margin <= into < @ending_size()
 
   @tape.value[@end + margin + into..@tape.size - margin]
 }
@@ -223,7 +225,7 @@ internal fn Recording.ending_stretch(self, into: Size) -> [F32] {
 // laps and the ending. It can't be kept on the tape, because around a short loop the filter may
 // reach the attack too, and how far back that is depends on the release.
 internal fn Recording.splice(self, exit: Size, edit stretch: [F32]) {
-  require @rewind > 0, stretch.size == 4 * margin
+  require @laps is not none, stretch.size == 4 * margin
   claim @source.written_out(exit).is_on(stretch, exit - margin)
 
   if exit >= margin {

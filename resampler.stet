@@ -44,10 +44,10 @@ pub type Voice {
 }
   // Only a note with a loop has an exit, and one that's held on its loop never runs out.
   where if exit is some(place) {
-    recording.rewind > 0
-      and (margin < place <= 2 * recording.end + margin or place == recording.fade_start)
+    recording.laps is some(laps)
+      and (margin < place <= 2 * recording.end + margin or place == laps.fade_start)
   } else {
-    recording.rewind == 0 or index < recording.end
+    recording.laps is none or index < recording.end
   }
   // It has the filter for its own key, or between keys, for the next one up.
   claim is_band_for(@band, @speed)
@@ -153,7 +153,7 @@ pub fn Voice.new_at(
     }
   }
 
-  recording_size = recording.size()
+  recording_size = recording.size
   if not (0 <= offset <= recording_size) { fail OffsetOutOfRange { offset, recording_size } }
   voice = Voice.new(recording, semitones, output_rate)
   exit = voice.recording.exit_before(offset)
@@ -202,7 +202,7 @@ pub fn Voice.release(edit self) {
     1024 < @source().samples.size - @index <= @recorded_size() + 1024
   }
 
-  if @recording.rewind > 0 and @exit is none { @exit = @recording.exit_after(@index) }
+  if @recording.laps is not none and @exit is none { @exit = @recording.exit_after(@index) }
 }
 
 // Whether the note has passed the end of its recording. One that's held on a loop never has.
@@ -214,7 +214,7 @@ pub fn Voice.is_finished(self) -> Bool {
 
 // The index at which the note has to stop or rewind.
 inline fn Voice.end(self) -> Int {
-  if @exit is some(exit) { exit + @recording.ending_size } else { @recording.end }
+  if @exit is some(exit) { exit + @recording.ending_size() } else { @recording.end }
 }
 
 // Overwrites `out` with the note's next samples, and returns how many there were. That's less than
@@ -355,10 +355,10 @@ inline fn Voice.advance(edit self, length: Length) {
 
   moved = @fraction + length * @speed
   index = @index + (moved >> fraction_bits)
-  @index = if index < @recording.end or @exit is not none {
-    index
+  @index = if index >= @recording.end and @exit is none and @recording.laps is some(laps) {
+    index - laps.rewind
   } else {
-    index - @recording.rewind
+    index
   }
 
   @fraction = moved & (one_sample - 1)

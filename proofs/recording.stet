@@ -2,10 +2,10 @@
 
 part of recording
 
-proof fn rewinds_change_nothing(recording: Recording, time: Int, rewinds: Int) {
-  spec later = rewinds * recording.rewind
+proof fn rewinds_change_nothing(recording: Recording, laps: Laps, time: Int, rewinds: Int) {
+  spec later = rewinds * laps.rewind
 
-  require recording.rewind > 0, rewinds >= 0, time >= recording.end - recording.rewind - margin
+  require recording.laps == laps, rewinds >= 0, time >= laps.start
 
   claim identical(recording.source.sound_at(time + later), recording.source.sound_at(time))
 
@@ -17,13 +17,13 @@ internal proof fn rewinds_add_up(recording: Recording, position: Int, step: Int)
   require step >= 0
   claim recording.rewound(recording.rewound(position) + step) == recording.rewound(position + step)
 
-  lap = recording.rewind * one_sample
   past_end = position - recording.end * one_sample
-  if lap > 0 and past_end >= 0 {
-    rest = past_end % lap + step
-    if rest >= lap {
-      laps = past_end / lap + 1 + (rest - lap) / lap
-      division_is_unique(past_end + step, lap, laps, (rest - lap) % lap)
+  if recording.laps is some(laps) and past_end >= 0 {
+    rewind = laps.rewind * one_sample
+    rest = past_end % rewind + step
+    if rest >= rewind {
+      rewinds = past_end / rewind + 1 + (rest - rewind) / rewind
+      division_is_unique(past_end + step, rewind, rewinds, (rest - rewind) % rewind)
     }
   }
 }

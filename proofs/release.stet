@@ -48,11 +48,13 @@ internal proof fn same_lap_is_last(held: Voice, released: Voice, twin: Voice, ex
 
   claim released.is_leaving_with(twin, exit)
 
-  if source.sustain is some(part) and released.exit is some(own_exit) {
-    played = held.recording
+  played = held.recording
+  if source.sustain is some(part)
+      and played.laps is some(laps)
+      and released.exit is some(own_exit) {
     past_end = twin.position() - played.end * one_sample
-    rewinds = if past_end < 0 { 0 } else { past_end / (played.rewind * one_sample) + 1 }
-    skipped = rewinds * played.rewind
+    rewinds = if past_end < 0 { 0 } else { past_end / (laps.rewind * one_sample) + 1 }
+    skipped = rewinds * laps.rewind
     exits_are_as_far_apart(source, part, held.position(), own_exit, skipped, exit)
   }
 }

@@ -27,9 +27,9 @@ proof fn rewind_is_seamless(played: Recording, filter: Filter, position: Int, ah
   claim identical(sample_of(played.source, filter, near), sample_of(played.source, filter, far))
 
   past_end = position - played.end * one_sample
-  if played.source.sustain is some(part) and past_end >= 0 {
-    rewinds = past_end / (played.rewind * one_sample) + 1
-    skipped = rewinds * played.rewind
+  if played.source.sustain is some(part) and played.laps is some(laps) and past_end >= 0 {
+    rewinds = past_end / (laps.rewind * one_sample) + 1
+    skipped = rewinds * laps.rewind
 
     // The two are whole laps apart, so they have the same fraction and the same input around them.
     prove far == near + skipped * one_sample
