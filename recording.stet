@@ -14,6 +14,11 @@ const loudest: F32 = 1e30
 // fading tail could reach subnormal numbers, which many processors take far longer to multiply.
 const quietest: F32 = 1e-20
 
+// A released note's exit is over this many samples ahead of it, so that no filter has read that far
+// yet. This is the 1,024 that users are promised. The claims spell that number out, so they'd stop
+// holding if a change to the filters moved it.
+const release_lead = margin
+
 pub type BadRecording = bad_sample(Size) | bad_loop(Loop)
 
 BadRecording is Shown {
@@ -173,19 +178,29 @@ internal inline fn Recording.ending_size(self) -> Size {
   @size - laps.fade_start
 }
 
-// A note that starts at or past the loop's end has already left the loop, on its first lap.
-internal fn Recording.exit_before(self, offset: Size) -> Size? {
+// The exit of a note that starts at or past the loop's end. It sounds as if its first lap had been
+// its last. Any other note starts with no exit.
+internal fn Recording.exit_if_past_loop(self, offset: Size) -> Size? {
   if @laps is some(laps) and offset >= laps.end() { laps.fade_start } else { none }
 }
 
-// Where a note that's released at `index` leaves the loop. No filter has read that far yet.
-internal fn Recording.exit_after(self, index: Size) -> Size {
+// The exit of a held note that's released at `index`.
+internal fn Recording.exit_for_release(self, index: Size) -> Size {
   require @laps is not none, index < @end
   claim every fraction: Fraction { @source.is_exit_for(index * one_sample + fraction, result) }
 
   laps = @laps else never
-  earliest = index + margin + 1
+  earliest = index + release_lead + 1
   laps.fade_start + max(earliest - laps.fade_start, 0).round_up(laps.length)
+}
+
+// Whether an exit is in the range of one of those two functions. The upper limit shows that a
+// voice's index can't overflow once it's no longer rewound.
+internal inline fn Recording.can_exit_at(self, exit: Size) -> Bool {
+  laps = @laps else return false
+  suits_start_past_loop = exit == laps.fade_start
+  suits_release = margin < exit <= 2 * @end + margin
+  suits_start_past_loop or suits_release
 }
 
 // A stretch is some of a note's sound, with a margin on each side. This one is of a note that's
@@ -228,11 +243,13 @@ internal fn Recording.splice(self, exit: Size, edit stretch: [F32]) {
   require @laps is not none, stretch.size == 4 * margin
   claim @source.written_out(exit).is_on(stretch, exit - margin)
 
+  // Every released note takes this first branch. It's separate because a copy of a fixed size is
+  // quicker.
   if exit >= margin {
     stretch[..2 * margin].copy_from(@looped_stretch(exit - margin)[..2 * margin])
   } else {
-    // This needs more silence before the recording than the tape has. No release comes here, so
-    // those keep a copy of a fixed size.
+    // The note started past a loop whose fade begins within a margin of the recording's start. So
+    // the stretch needs more silence before the recording than the tape has.
     stretch[..margin - exit].fill(0.0)
     stretch[margin - exit..2 * margin].copy_from(@tape.value[..margin + exit])
   }

@@ -30,9 +30,11 @@ type Rendered = Int where 1 <= it <= longest_run
 // One note that's being played. Its next sample is taken from `fraction` past position `index` of
 // the recording.
 //
-// A release gives it an `exit`, which is the index at which it leaves the loop for the recording's
-// ending. From the release on, it isn't rewound, so its index counts through the laps that are
-// left. A note that starts past its loop has an exit from the start, and so counts as released.
+// `exit` is the index at which the note leaves its loop for the recording's ending, which is where
+// its last lap's fade would begin. It's none while the note is held, or if there's no loop. It's
+// set once, as soon as the last lap is known: a release picks one that's ahead, and a note that
+// starts past the loop has its first lap behind it. Nothing after that depends on which it was. A
+// note with an exit isn't rewound, so its index counts on through its laps and into the ending.
 pub type Voice {
   recording: Recording,
   output_rate: SampleRate,
@@ -43,9 +45,8 @@ pub type Voice {
   exit: Size? = none,
 }
   // Only a note with a loop has an exit, and one that's held on its loop never runs out.
-  where if exit is some(place) {
-    recording.laps is some(laps)
-      and (margin < place <= 2 * recording.end + margin or place == laps.fade_start)
+  where if exit is some(at) {
+    recording.can_exit_at(at)
   } else {
     recording.laps is none or index < recording.end
   }
@@ -54,7 +55,7 @@ pub type Voice {
 
 internal spec fn Voice.position(self) -> Int { @index * one_sample + @fraction }
 
-// What the note is playing. Once it's released, that has no loop.
+// What the note is playing. Once it has an exit, that has no loop.
 internal spec fn Voice.source(self) -> Source {
   if @exit is some(exit) { @recording.source.written_out(exit) } else { @recording.source }
 }
@@ -156,7 +157,7 @@ pub fn Voice.new_at(
   recording_size = recording.size
   if not (0 <= offset <= recording_size) { fail OffsetOutOfRange { offset, recording_size } }
   voice = Voice.new(recording, semitones, output_rate)
-  exit = voice.recording.exit_before(offset)
+  exit = voice.recording.exit_if_past_loop(offset)
   Voice { ..voice, index: offset, exit }
 }
 
@@ -182,7 +183,8 @@ pub fn Voice.set_pitch(edit self, semitones: F64) fails PitchOutOfRange {
 
 // Lets go of a note that's held on its loop. It plays a last lap with no fade, and then the rest of
 // the recording. The last lap is the first whose fade would begin over 1,024 of the recording's
-// samples from here. This does nothing if the note has no loop, or has been released already.
+// samples from here. This does nothing if the note has no loop, started past it or has been
+// released already.
 pub fn Voice.release(edit self) {
   claim never allocates
   claim never frees
@@ -202,7 +204,7 @@ pub fn Voice.release(edit self) {
     1024 < @source().samples.size - @index <= @recorded_size() + 1024
   }
 
-  if @recording.laps is not none and @exit is none { @exit = @recording.exit_after(@index) }
+  if @recording.laps is not none and @exit is none { @exit = @recording.exit_for_release(@index) }
 }
 
 // Whether the note has passed the end of its recording. One that's held on a loop never has.
@@ -252,7 +254,7 @@ pub simd fn Voice.render(edit self, edit out: [F32]) -> Size {
     invariant if not @is_looping() and count > 0 { @position() - @speed < @end() * one_sample }
 
     wanted = min(out.size - count, longest_run)
-    length = if @exit is some(exit) and exit - margin <= @index < exit + margin {
+    length = if @exit is some(exit) and @is_near(exit) {
       @render_near_exit(exit, edit out[count..count + wanted])
     } else {
       @render_run(@stretch(), :unrolled, edit out[count..count + wanted])
@@ -283,10 +285,13 @@ pub simd fn Voice.render(edit self, edit out: [F32]) -> Size {
   count
 }
 
+// Whether a filter could read both sides of the exit from here. No stretch of the tape has both.
+inline fn Voice.is_near(self, exit: Size) -> Bool { exit - margin <= @index < exit + margin }
+
 // The part of the tape that the note is about to play, with a margin on each side.
 inline fn Voice.stretch(self) -> [F32] {
   proved require @index < @end()
-  proved require if @exit is some(exit) { not (exit - margin <= @index < exit + margin) }
+  proved require if @exit is some(exit) { not @is_near(exit) }
   claim @can_play(result)
 
   exit = @exit else return @recording.held_stretch(@index)
@@ -302,7 +307,7 @@ spec fn Voice.can_play(self, stretch: [F32]) -> Bool {
 // This isn't `inline`, so that other notes don't pay for its 16 KB of stack.
 simd fn Voice.render_near_exit(self, exit: Size, edit out: [F32]) -> Rendered {
   require 0 < out.size <= longest_run
-  require @exit == exit, exit - margin <= @index < exit + margin, @index < @end()
+  require @exit == exit, @is_near(exit), @index < @end()
   claim result <= out.size  // The next claim says this too, but is too long for a user's build.
   claim @has_rendered(out, result)
 

@@ -7,7 +7,7 @@ internal spec fn Voice.is_held_with(self, twin: Voice) -> Bool {
   @is_looping() and @position() == @recording.rewound(twin.position())
 }
 
-// Whether a voice is released, and is as far from its exit as its twin is from `exit`.
+// Whether a voice has an exit, and is as far from it as its twin is from `exit`.
 internal spec fn Voice.is_leaving_with(self, twin: Voice, exit: Int) -> Bool {
   own_exit = @exit else return false
   skipped = exit - own_exit
