@@ -97,6 +97,9 @@ pub fn band_for(speed: Speed) -> Band {
   claim is_band_for(result, speed)
 
   proof filters_match_keys()
+
+  // The last filter takes every speed, which even a user's release proves from the table. Without
+  // the `never`, the compiler vectorizes this search, and starting a note is about 10% slower.
   filters.find_where(filter => speed <= filter.max_speed) else never
 }
 
@@ -111,14 +114,14 @@ pub fn band_after_bend(speed: Speed, last: Band) -> Band {
 
 // Returns none if the constants above don't fit together.
 fn design(band: Band) -> Filter? {
-  stretch = (F64(band) / 12.0).exp2()
-  max_speed = try Speed.of(try (stretch * F64(one_sample)).round().to_int())
-  groups = try Groups.of(try (F64(base_taps / tap_group) * stretch).ceil().to_int())
+  speed_ratio = (F64(band) / 12.0).exp2()
+  max_speed = try Speed.of(try (speed_ratio * F64(one_sample)).round().to_int())
+  groups = try Groups.of(try (F64(base_taps / tap_group) * speed_ratio).ceil().to_int())
   taps = groups * tap_group
-  phases = try (F64(base_phases) / stretch).ceil().to_int(1, base_phases)
+  phases = try (F64(base_phases) / speed_ratio).ceil().to_int(1, base_phases)
 
   // The slope ends at the output's limit, and doesn't straddle it, so nothing folds back.
-  cutoff = 0.5 / stretch - 0.5 * slope_width / F64(taps)
+  cutoff = 0.5 / speed_ratio - 0.5 * slope_width / F64(taps)
 
   // The kernel is symmetric, so each weight is worked out for one side only. Item n of this list
   // is the weight at a distance of n / phases samples.

@@ -203,8 +203,8 @@ internal inline fn Recording.can_exit_at(self, exit: Size) -> Bool {
   suits_start_past_loop or suits_release
 }
 
-// A stretch is some of a note's sound, with a margin on each side. This one is of a note that's
-// held, from `index` until it has to stop or rewind.
+// A stretch is a piece of tape that has some of a note's sound, with a margin on each side. This
+// one is of a note that's held, from `index` until it has to stop or rewind.
 internal inline fn Recording.held_stretch(self, index: Size) -> [F32] {
   require index < @end
 

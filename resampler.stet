@@ -24,7 +24,8 @@ pub type BadRecording = recording.BadRecording
 pub type PitchOutOfRange = speed.PitchOutOfRange
 pub type OffsetOutOfRange = recording.OffsetOutOfRange
 
-// How many samples a run rendered. This shows an importer's build that `render` makes progress.
+// How many samples a run rendered. The type rules out 0, which is how a user's build can tell that
+// the loop in `render` ends. Without it, `stet add` warns each user that the loop may never end.
 type Rendered = Int where 1 <= it <= longest_run
 
 // One note that's being played. Its next sample is taken from `fraction` past position `index` of
@@ -157,6 +158,10 @@ pub fn Voice.new_at(
   recording_size = recording.size
   if not (0 <= offset <= recording_size) { fail OffsetOutOfRange { offset, recording_size } }
   voice = Voice.new(recording, semitones, output_rate)
+
+  // This asks the voice's own recording, because a user's build can't tell that it's the same as
+  // `recording`. It would keep Voice's `where` as a guard, and refuse to ship under
+  // `must not panic`.
   exit = voice.recording.exit_if_past_loop(offset)
   Voice { ..voice, index: offset, exit }
 }

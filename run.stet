@@ -1,5 +1,5 @@
-// Renders a run, which is a stretch of a note in which it doesn't end, rewind or bend. Nearly all
-// of the time goes here, and most of that on loading vectors.
+// Renders a run, which is a part of a note in which it doesn't end, rewind or bend. Nearly all of
+// the time goes here, and most of that on loading vectors.
 
 import ./dot { Lanes, Rows, Sums, lanes, partial_sums, totals }
 import ./filter { Filter, Groups, Phases, margin }

@@ -2,16 +2,23 @@
 
 part of resampler
 
-// Within its stretch, a run finds on the tape what the model finds in the sound.
-proof fn tape_gives_sample(source: Source, index: Size, run: Run, filter: Filter, offset: Int) {
-  spec position = index * one_sample + offset
+// Within its stretch, a run finds on the tape what the model finds in the sound. `run_position` is
+// in fixed point, and counts from `index`, where the stretch begins.
+proof fn tape_gives_sample(
+  source: Source,
+  index: Size,
+  run: Run,
+  filter: Filter,
+  run_position: Int,
+) {
+  spec position = index * one_sample + run_position
 
-  require 0 <= offset < (run.tape.size - 2 * margin) * one_sample
+  require 0 <= run_position < (run.tape.size - 2 * margin) * one_sample
   require source.is_on(run.tape, index)
 
-  claim identical(run.sample_at(filter, offset), sample_of(source, filter, position))
+  claim identical(run.sample_at(filter, run_position), sample_of(source, filter, position))
 
-  middle = margin + offset / one_sample + 1
+  middle = margin + run_position / one_sample + 1
   half = filter.taps() / 2
   input = input_around(source, position / one_sample, filter.taps())
   prove identical(run.tape[middle - half..middle + half], input)
