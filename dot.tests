@@ -1,4 +1,4 @@
-import ./signals { noise }
+import ./support/signals { noise }
 
 type Groups = Int where 1 <= it <= 64
 

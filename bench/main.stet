@@ -1,7 +1,7 @@
 // Times sixteen voices for a minute each, at several pitches.
 
-import random
 import resampler { Loop, Recording, Voice }
+import ../support/signals { noise }
 
 const rate = 48_000
 const voice_count = 16
@@ -26,9 +26,8 @@ fn time_chord(recording: Recording, top: F64) -> Duration {
 }
 
 fn main() {
-  var rng = random.new(1)
-  noise = List.filled_by(2 * rate, _ => F32(2.0 * rng.float() - 1.0))
-  recording = Recording.new(noise, rate, Loop { start: 0, end: noise.size })
+  samples = noise(2 * rate, 1)
+  recording = Recording.new(samples, rate, Loop { start: 0, end: samples.size })
   for top in [-24.0, 0.0, 7.0, 12.0, 24.0, 36.0, 60.0] {
     elapsed = time_chord(recording, top)
     each_ns = elapsed.float_seconds() * 1e9 / F64(blocks * block_size * voice_count)

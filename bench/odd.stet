@@ -1,8 +1,8 @@
 // Times uses that bench/piece.stet has none of: tiny blocks, loops and recordings, releases and
 // offsets.
 
-import random
 import resampler { Loop, Recording, Voice }
+import ../support/signals { noise }
 
 const rate = 48_000
 const size = 4_000_000
@@ -74,10 +74,9 @@ fn report(name: Str, elapsed: Duration, count: Int, checksum: F64) {
 }
 
 fn main() {
-  var rng = random.new(1)
-  noise = List.filled_by(rate, _ => F32(2.0 * rng.float() - 1.0))
-  long = Recording.new(noise, rate, Loop { start: 0, end: noise.size })
-  short = Recording.new(noise, rate, Loop { start: 0, end: 33 })
+  samples = noise(rate, 1)
+  long = Recording.new(samples, rate, Loop { start: 0, end: samples.size })
+  short = Recording.new(samples, rate, Loop { start: 0, end: 33 })
   for semitones in [-5.3, 18.3] {
     for block_size in [1, 3, 7, 16, 100_000] {
       time_voice("Samples in blocks of {block_size}", long, semitones, block_size)
@@ -86,7 +85,7 @@ fn main() {
     time_voice("Samples from a loop of 33", short, semitones, 128)
   }
 
-  for block_size in [1, 16, 128] { time_releases(noise, block_size) }
-  for offset in [0, 1, noise.size - 1] { time_starts(long, offset) }
+  for block_size in [1, 16, 128] { time_releases(samples, block_size) }
+  for offset in [0, 1, samples.size - 1] { time_starts(long, offset) }
   time_blips()
 }

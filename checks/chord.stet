@@ -2,17 +2,16 @@
 // bits, logs how long they took, and exits with 1 if that's too slow to be heard live.
 // test/wasm.sh runs it natively and as Wasm.
 
-import random
 import resampler { Loop, Recording, Voice }
+import ../support/signals { noise }
 
 const rate = 48_000
 const block_size = 128
 
 fn main() -> u8 {
   seconds = Env.args().first()?.to_int() else 2
-  var rng = random.new(1)
-  noise = List.filled_by(rate, _ => F32(2.0 * rng.float() - 1.0))
-  recording = Recording.new(noise, rate, Loop { start: 0, end: noise.size })
+  samples = noise(rate, 1)
+  recording = Recording.new(samples, rate, Loop { start: 0, end: samples.size })
   var voices = List.filled_by(16, i => Voice.new(recording, F64(i - 3), rate))
 
   var block = [F32(0); block_size], hash: u64 = 0

@@ -1,8 +1,9 @@
 // Starts notes near the end of a five-minute recording, with each filter, and compares them with
 // the same notes on a trimmed copy that has no loop. test/built.sh builds and runs this.
 
-import random
 import resampler { Loop, Recording, Voice }
+import ../support/checking { pitch_for_each_filter }
+import ../support/signals { bits_of, noise }
 
 const rate = 48_000
 const size = 300 * rate
@@ -15,16 +16,14 @@ fn last_part(recording: Recording, recorded_size: Size, left: Size, semitones: F
   var voice = Voice.new_at(recording, semitones, rate, recorded_size - left)
   var block = List.filled(kept, F32.nan())
   count = voice.render(edit block)
-  block[..count].map(sample => sample.bits())
+  bits_of(block[..count])
 }
 
 fn main() -> u8 {
-  var rng = random.new(1)
-  noise = List.filled_by(size, _ => F32(2.0 * rng.float() - 1.0))
-  looped = Recording.new(noise, rate, Loop { start: size - 3300, end: size - 3000, fade: 200 })
-  trimmed = Recording.new(noise[size - kept..], rate)
-  for key in 0..=60 {
-    semitones = F64(key) - 0.37
+  samples = noise(size, 1)
+  looped = Recording.new(samples, rate, Loop { start: size - 3300, end: size - 3000, fade: 200 })
+  trimmed = Recording.new(samples[size - kept..], rate)
+  for semitones in pitch_for_each_filter() {
     for left in [3000, 2999, 1500, 1, 0] {
       note = last_part(looped, size, left, semitones)
       length = (F64(left) / (semitones / 12.0).exp2()).ceil()

@@ -3,12 +3,14 @@
 
 import random
 import resampler { Loop, Recording, Voice }
+import ../support/checking { pitch_for_each_filter, render_unevenly }
+import ../support/signals { bits_of, noise }
 
 const rate = 48_000
 const room = 15_000
 
 // The note is released in its second lap, which is then its last, and goes on in uneven blocks.
-fn plays_alike(
+fn is_written_out(
   looped: Recording,
   written_out: Recording,
   semitones: F64,
@@ -18,28 +20,21 @@ fn plays_alike(
   var voice = Voice.new(looped, semitones, rate), joined = copy whole
   count = straight.render(edit whole)
 
-  var done = (8000.0 / (semitones / 12.0).exp2()).to_int_clamped()
-  var counted = voice.render(edit joined[..done])
+  held = (8000.0 / (semitones / 12.0).exp2()).to_int_clamped()
+  var counted = voice.render(edit joined[..held])
   voice.release()
-  while done < room {
-    end = min(done + rng.below(12), room)
-    counted += voice.render(edit joined[done..end])
-    done = end
-  }
+  counted += render_unevenly(edit voice, edit joined[held..], edit rng)
 
-  counted == count
-    and voice.is_finished()
-    and joined.map(sample => sample.bits()) == whole.map(sample => sample.bits())
+  counted == count and voice.is_finished() and bits_of(joined) == bits_of(whole)
 }
 
 fn main() -> u8 {
-  var rng = random.new(1)
-  noise = List.filled_by(10_000, _ => F32(2.0 * rng.float() - 1.0))
-  looped = Recording.new(noise, rate, Loop { start: 2000, end: 6000 })
-  written_out = Recording.new(noise[..6000] + noise[2000..], rate)
-  for key in 0..=60 {
-    semitones = F64(key) - 0.37
-    if not plays_alike(looped, written_out, semitones, edit rng) {
+  var rng = random.new(2)
+  samples = noise(10_000, 1)
+  looped = Recording.new(samples, rate, Loop { start: 2000, end: 6000 })
+  written_out = Recording.new(samples[..6000] + samples[2000..], rate)
+  for semitones in pitch_for_each_filter() {
+    if not is_written_out(looped, written_out, semitones, edit rng) {
       Log.line("at {semitones} semitones, the released note isn't its laps written out")
       return 1
     }

@@ -1,7 +1,7 @@
 // A bend changes a note's pitch and filter, and leaves its place alone.
 
 import math { tau }
-import ../signals { tone }
+import ../support/signals { tone }
 import ./helpers { next_block, settling, speed_of, start }
 
 test "a bent note goes on from where it was, with no click" {

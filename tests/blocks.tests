@@ -1,8 +1,8 @@
 // A note is the same, bit for bit, in blocks of any sizes as all at once.
 
 import resampler { Loop }
-import ../signals { noise }
-import ./helpers { Cents, Shape, bits_of, next_block, released_note, start }
+import ../support/signals { bits_of, noise }
+import ./helpers { Cents, Shape, next_block, released_note, start }
 
 type Blocks = List<u8> where it.size <= 32
 

@@ -2,7 +2,7 @@
 
 import resampler { Recording, Voice }
 import ../plain { PlainVoice }
-import ../signals { noise }
+import ../support/signals { noise }
 import ./helpers { Cents, next_block, peak_of, rate, settling, start }
 
 test "a square wave overshoots as README.md states, and isn't clipped" {

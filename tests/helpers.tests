@@ -2,7 +2,7 @@
 // Each of the other files tests one rule, through the calls that a user has.
 
 import resampler { Loop, Recording, Voice }
-import ../signals { noise }
+import ../support/signals { noise }
 
 pub const rate = 48_000
 
@@ -88,8 +88,6 @@ pub fn released_note(take voice: Voice, after: Size, block_size: Size = 5000) ->
   voice.release()
   held + play_out(edit voice, block_size)
 }
-
-pub fn bits_of(samples: [F32]) -> List<u32> { samples.map(sample => sample.bits()) }
 
 pub fn peak_of(samples: [F32]) -> F64 {
   samples.map(sample => F64(sample.abs())).max() else panic("there are samples")

@@ -1,7 +1,7 @@
 // A note with no loop lasts as long as its recording does, and then is silent.
 
 import resampler { PitchOutOfRange, Recording, Voice }
-import ../signals { noise }
+import ../support/signals { noise }
 import ./helpers { play_out, start }
 
 test "a note lasts as long as its recording does at that speed, and then is silent" {

@@ -1,10 +1,9 @@
 // A held note goes round its loop, and a fade hides the join.
 
 import resampler { Loop }
-import ../signals { noise, tone }
+import ../support/signals { bits_of, noise, tone }
 import ./helpers {
-  bits_of, expect_near, faded_lap, long_loop, next_block, peak_of, rate, released_note, start,
-  ten_samples,
+  expect_near, faded_lap, long_loop, next_block, peak_of, rate, released_note, start, ten_samples,
 }
 
 // The most that two neighboring samples differ, in a tone whose loop's ends don't meet.

@@ -1,9 +1,9 @@
 // A note starts at exactly its offset, and is held only if that's before its loop's end.
 
 import resampler { Loop, Recording, Voice }
-import ../signals { noise }
+import ../support/signals { bits_of, noise }
 import ./helpers {
-  Cents, Shape, bits_of, faded_loop, long_noise, next_block, play_out, rate, released_note, start,
+  Cents, Shape, faded_loop, long_noise, next_block, play_out, rate, released_note, start,
   ten_samples, whole_note,
 }
 

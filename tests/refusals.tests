@@ -1,7 +1,7 @@
 // A pitch or an offset that can't be played is refused. recording.tests has the bad recordings.
 
 import resampler { Loop, OffsetOutOfRange, PitchOutOfRange, Recording, Voice }
-import ../signals { noise }
+import ../support/signals { noise }
 import ./helpers { faded_loop, long_noise, next_block, rate, start }
 
 test "a voice isn't started at a pitch that's out of range" {

@@ -2,9 +2,9 @@
 
 import resampler { Loop, Voice }
 import ../plain { PlainVoice }
-import ../signals { noise }
+import ../support/signals { bits_of, noise }
 import ./helpers {
-  Shape, Step, Steps, bits_of, expect_near, faded_lap, long_loop, long_noise, next_block, play_out,
+  Shape, Step, Steps, expect_near, faded_lap, long_loop, long_noise, next_block, play_out,
   released_note, start, ten_samples, whole_note,
 }
 

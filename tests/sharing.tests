@@ -2,8 +2,8 @@
 
 import parallel
 import resampler { Loop, Recording, Voice }
-import ../signals { noise }
-import ./helpers { bits_of, long_loop, long_noise, next_block, rate, released_note, start }
+import ../support/signals { bits_of, noise }
+import ./helpers { long_loop, long_noise, next_block, rate, released_note, start }
 
 fn first_block(voice: Voice) -> List<F32> {
   var playing = copy voice

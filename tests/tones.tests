@@ -2,7 +2,7 @@
 
 import math { tau }
 import resampler { Loop, Recording, Voice }
-import ../signals { tone }
+import ../support/signals { tone }
 import ./helpers { Cents, Percent, next_block, rate, settling, speed_of, start }
 
 type CentsUp = Int where 0 <= it <= 6000

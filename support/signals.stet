@@ -1,4 +1,4 @@
-// Signals for the other tests to play.
+// Signals for the tests, the checks and the benchmarks to play, and a way to compare them.
 
 import math { tau }
 import random
@@ -13,3 +13,6 @@ pub fn noise(size: Size, seed: u64) -> List<F32> {
 pub fn tone(size: Size, frequency: F64) -> List<F32> {
   List.filled_by(size, i => F32((tau * frequency * F64(i)).sin()))
 }
+
+// Comparing these tells 0 from -0, which comparing the samples wouldn't.
+pub fn bits_of(samples: [F32]) -> List<u32> { samples.map(sample => sample.bits()) }
